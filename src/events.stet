@@ -1,0 +1,135 @@
+// Reads a log, which is CSV with a row for each event: its date, kind, size and label.
+import csv
+import time
+import unicode
+
+pub type Amount = Decimal(6)
+pub type EventSize = Amount where it >= 0
+
+pub data Event {
+  date: time.Date,
+  minute: MinuteOfDay = 0,
+  kind: Text = "event",
+  size: EventSize = 1,
+  label: Text = "",
+}
+
+pub type MinuteOfDay = Int where 0 <= it < 1440
+
+// The events are in order of time, and those at the same time keep the order of their rows.
+pub data EventLog { events: List<Event>, ignored_columns: List<Text> = [] }
+
+pub data BadRow { line: Int, problem: Problem }
+
+pub table Problem | message: Str {
+  bad_quotes      | "a quoted cell isn't closed properly"
+  bad_date        | "expected a date such as 2026-03-14 or 2026-03-14 09:30"
+  bad_size        | "expected a size from 0 to 9,000,000,000,000, such as 320 or 2.5"
+  too_many_cells  | "there are more cells than the header has"
+}
+
+// Where each field is in a row.
+data Columns { date: Size, kind: Size?, size: Size?, label: Size?, count: Size }
+
+const default_columns = Columns { date: 0, kind: 1, size: 2, label: 3, count: 4 }
+const column_names: List<Text> = ["date", "kind", "size", "label"]
+
+pub fn parse(text: Str) -> EventLog {
+  separator = separator_of(text)
+  leniency = csv.Leniency { quotes: :allow_bare, trim_around_quotes: true, allow_lone_cr: true }
+  strict = csv.repair(text, separator, leniency)
+  var reader = csv.reader(strict, separator), log = EventLog { events: [] }
+  var header: Columns? = none
+  while reader.next() catch e { fail BadRow { line: e.line, problem: :bad_quotes } } {
+    if reader.row.all(cell => cell.is_blank()) { continue }
+
+    if header is none and log.events.is_empty() {
+      names = reader.row.map(cell => cell.trim().lower_ascii())
+      header = columns_named(names)
+      if header is not none {
+        log.ignored_columns = names.filter(name => not column_names.has(name))
+        continue
+      }
+    }
+
+    // Without a header the label comes last, so a comma in it needs no quotes.
+    cells = if header is none { with_label_joined(reader.row, separator) } else { copy reader.row }
+    event = parse_row(cells, header else default_columns) catch problem {
+      fail BadRow { line: reader.line, problem }
+    }
+
+    log.events.push(event)
+  }
+
+  log.events.sort_by_int(event => event.date.day_number() * 1440 + event.minute)
+  log
+}
+
+// Only the first separator counts, so that rows added later can't change how earlier ones are read.
+fn separator_of(text: Str) -> csv.Separator {
+  first_row = text.trim_start().cut('\n').0
+  match first_row.bytes.first_where(byte => byte is ',' | ';' | '\t') {
+    some(';') => ';'
+    some('\t') => '\t'
+    else => ','
+  }
+}
+
+fn columns_named(names: [Text]) -> Columns? {
+  Columns {
+    date: try names.find("date"),
+    kind: names.find("kind"),
+    size: names.find("size"),
+    label: names.find("label"),
+    count: names.size,
+  }
+}
+
+fn with_label_joined(cells: [Text], separator: csv.Separator) -> List<Text> {
+  if cells.size <= 4 { return copy cells }
+  var joined = copy cells[..3]
+  joined.push(cells[3..].join("{Char(separator)}"))
+  joined
+}
+
+fn parse_row(cells: [Text], columns: Columns) -> Event {
+  if cells.size > columns.count { fail Problem.too_many_cells }
+  (date, minute) = parse_date(cell_at(cells, columns.date)) else fail Problem.bad_date
+  var event = Event { date, minute, label: one_line(cell_at(cells, columns.label)) }
+
+  kind = one_line(cell_at(cells, columns.kind))
+  if not kind.is_empty() { event.kind = kind }
+
+  size = cell_at(cells, columns.size)
+  if not size.is_empty() { event.size = parse_size(size) else fail Problem.bad_size }
+
+  event
+}
+
+// A cell that a row leaves off, or that has no column, is blank.
+fn cell_at(cells: [Text], column: Size?) -> Str {
+  if column is some(at) and at < cells.size { unicode.trim(cells[at]) } else { "" }
+}
+
+fn one_line(text: Str) -> Text { text.words().list().join(" ") }
+
+// A time zone is ignored, since the time as it was written is the one that the writer lived.
+fn parse_date(cell: Str) -> (time.Date, MinuteOfDay)? {
+  date = try time.Date.parse(try cell.bytes.slice(0, 10))
+  rest = cell.bytes[10..]
+  if rest.is_empty() { return (date, 0) }
+  if rest[0] is not ' ' | 'T' { return none }
+
+  zoned = rest[1..]
+  zone_at = zoned.find_where(byte => byte is 'Z' | '+' | '-') else zoned.size
+  clock = try time.TimeOfDay.parse(zoned[..zone_at].trim())
+  (date, clock.hour * 60 + clock.minute)
+}
+
+fn parse_size(cell: Str) -> EventSize? {
+  number = try cell.to_float()
+  if not (0.0 <= number <= 9e12) { return none }
+
+  // Other programs export sizes such as 0.30000000000000004, which have to be rounded.
+  EventSize.of(try (Amount.read(cell) else Amount.from_float(number, :half_even)))
+}

@@ -1,0 +1,63 @@
+import tasks
+import ./helpers { day }
+
+test "a row is a date, a kind, a size and a label" {
+  expect parse("2026-03-14 09:30, novel, 320, Emma\n").events
+    == [Event { date: day("2026-03-14"), minute: 570, kind: "novel", size: 320, label: "Emma" }]
+}
+
+test "only the date is needed" {
+  expect parse(each("2026-03-14", "2026-03-14,,,", "\u{feff}2026-03-14\r\n\r\n,,\r\n")).events
+    == [Event { date: day("2026-03-14"), kind: "event", size: 1, label: "" }]
+}
+
+test "a label may hold commas and quotes" {
+  expect parse("2026-03-14,film,1,I, Robot").events[0].label == "I, Robot"
+  expect parse("2026-03-14,film,1, \"I,\n Robot\"").events[0].label == "I, Robot"
+  expect parse("2026-03-14,record,1,The 12\" mix").events[0].label == "The 12\" mix"
+}
+
+test "a header names the columns, in any order" {
+  log = parse("Size;Mood;Date\n2.5;fine;2026-03-14\n")
+  expect log.events == [Event { date: day("2026-03-14"), size: 2.5 }]
+  expect log.ignored_columns == ["mood"]
+}
+
+test "tabs separate cells too" {
+  expect parse("2026-03-14\tleft, then right").events[0].kind == "left, then right"
+}
+
+test "a time is taken as it's written, whatever its zone" {
+  zone = each("", "Z", "+11:00", " -0800")
+  expect parse("2026-03-31T23:59:59.5{zone}").events
+    == [Event { date: day("2026-03-31"), minute: 1439 }]
+}
+
+test "events are sorted by time, and ties keep their order" {
+  log = parse("2026-03-02,d\n2026-03-01 10:00,c\n2026-03-01,a\n2026-03-01,b")
+  expect log.events.map(event => event.kind) == ["a", "b", "c", "d"]
+}
+
+test "a size is rounded to six places" {
+  expect parse("2026-03-14,a,0.30000000000000004").events[0].size == 0.3
+}
+
+test "a bad row is refused by its line" {
+  date = each("2026-02-30", "14/03/2026", "2026-03-14 25:00", "2026-03-14x09:30", "date", ",a")
+  expect parse("2026-03-01\n\n{date}") fails BadRow { line: 3, problem: :bad_date }
+
+  size = each("-1", "lots", "nan", "inf", "1e13")
+  expect parse("2026-03-14,a,{size}") fails BadRow { line: 1, problem: :bad_size }
+
+  expect parse("2026-03-14,\"a") fails BadRow { line: 1, problem: :bad_quotes }
+  expect parse("date,size\n2026-03-14,1,5") fails BadRow { line: 2, problem: :too_many_cells }
+}
+
+test "a damaged log is read or refused" (position: u16, new_byte: u8?) {
+  var input = copy "date,kind,size,label\n2026-03-14T09:30Z,a,2.5,\"b, c\"\n".bytes
+  index = Int(position) % input.size
+  if new_byte is some(byte) { input[index] = byte } else { input.truncate(index) }
+  _ = tasks.isolated(limits: tasks.Limits { cpu: :total(1s) }, () => {
+    _ = parse(input.utf8_lossy()) catch _ {}
+  })
+}
