@@ -1,0 +1,67 @@
+// Decides which sheet a date is on, and how far across it.
+import time
+import ./events { MinuteOfDay }
+import ./paper { Column }
+
+// Time starts in the crater, and stops short of each sheet's edge, so that even a month's last
+// event has enough foam on its own sheet to hold a flag.
+const first_column = paper.crater - 20
+const last_column = paper.width - 24
+
+// The sheets of a log whose first event is on `start`. They're indexed from 0.
+pub data Timeline { start: time.Date }
+
+// The days that a sheet covers, including the last, and the column at which they begin.
+pub data Period { first: time.Date, last: time.Date, left: Column }
+  where first.day_number() <= last.day_number() and left < last_column
+
+// The first sheet sets the scale, which a few days would do badly. So a log that starts late in a
+// month has the next month on that sheet too.
+fn Timeline.first_month(self) -> time.YearMonth {
+  month = @start.year_month()
+  if @start.day <= 15 { month } else { month.plus_months(1) else month }
+}
+
+pub fn Timeline.sheet_of(self, date: time.Date) -> Size {
+  max(@first_month().months_until(date.year_month()), 0)
+}
+
+// Returns none for a sheet after the year 9999.
+pub fn Timeline.period(self, sheet: Size) -> Period? {
+  month = try @first_month().plus_months(sheet)
+  if sheet == 0 {
+    return Period { first: @start, last: month.last_day(), left: first_column }
+  }
+
+  Period { first: month.first_day(), last: month.last_day(), left: 0 }
+}
+
+pub fn Period.days(self) -> Int { time.days_between(@first, @last) + 1 }
+
+pub fn Period.column(self, date: time.Date, minute: MinuteOfDay = 0) -> Column {
+  require @first.day_number() <= date.day_number() <= @last.day_number()
+
+  elapsed = time.days_between(@first, date) * 1440 + minute
+  @left + elapsed * (last_column - @left) / (@days() * 1440)
+}
+
+// An event that's later is never drawn further left on its sheet.
+pub proof fn time_runs_right(
+  period: Period,
+  earlier: (time.Date, MinuteOfDay),
+  later: (time.Date, MinuteOfDay),
+) {
+  require period.first.day_number() <= earlier.0.day_number()
+  require later.0.day_number() <= period.last.day_number()
+  require earlier.0.day_number() * 1440 + earlier.1 <= later.0.day_number() * 1440 + later.1
+  claim period.column(earlier.0, earlier.1) <= period.column(later.0, later.1)
+}
+
+pub fn Period.title(self) -> Text {
+  month = "{time.month_names[@last.month - 1]} {@last.year}"
+  if @first.month == @last.month {
+    month
+  } else {
+    "{time.month_names[@first.month - 1]} to {month}"
+  }
+}
