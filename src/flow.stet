@@ -1,0 +1,79 @@
+// Pours a log's events onto one sheet after another. A sheet is handed over before any later
+// event is poured, which is why later events can't change it.
+import random
+import ./events { Event }
+import ./foam { Area, Heap, Tongue }
+import ./paper
+import ./scale { Spoon }
+import ./scallops
+import ./timeline { Period, Timeline }
+
+// An event with its tongue. Events are numbered in order of time, and kinds as they first appear.
+pub data Piece { event: Event, number: Size, kind_number: Size, tongue: Tongue }
+
+pub data Sheet {
+  index: Size,
+  period: Period,
+  spoon: Spoon,
+  carried: List<Piece>,  // The tongues that run in from the sheet before.
+  poured: List<Piece>,   // The sheet's own events.
+  surface: List<Int>,    // The top of the foam at each column, including both edges.
+}
+
+pub type Refusal = no_events | too_large(Event) | past_calendar
+
+// A tongue that stops this near the edge may still cast its shadow over it.
+const shadow_reach = 8
+
+pub type Eruption { timeline: Timeline, pub readonly spoon: Spoon, pours: List<(Event, Area)> }
+
+// The events have to be in order of time. With no spoon given, the first sheet's events choose one.
+pub fn Eruption.new(events: [Event], chosen_spoon: Spoon? = none) -> Eruption {
+  first = events.first() else fail Refusal.no_events
+  timeline = Timeline { start: first.date }
+  opening = timeline.period(0) else panic("there's always a first sheet")
+  spoon = chosen_spoon
+    else scale.suitable_spoon(events.filter(event => event.date <= opening.last), opening.days())
+
+  var pours = List<(Event, Area)>()
+  for event in events {
+    pours.push((event, scale.area_of(event.size, spoon) else fail Refusal.too_large(event)))
+  }
+
+  Eruption { timeline, spoon, pours }
+}
+
+// How many sheets it takes to reach the last event.
+pub fn Eruption.sheet_count(self) -> Size {
+  (last, _) = @pours.last() else panic("an eruption has events")
+  @timeline.sheet_of(last.date) + 1
+}
+
+pub fn Eruption.each_sheet<E>(self, count: Size, handle: fn(Sheet) fails E) {
+  if count > 0 and @timeline.period(count - 1) is none { fail Refusal.past_calendar }
+
+  dribble = scallops.dribble()
+  var heap = Heap.new(scallops.spill(), dribble), carried = List<Piece>()
+  var kinds = Map<Text, Size>(), number = 0
+  for index in 0..count {
+    period = @timeline.period(index) else panic("the last sheet has a period")
+    var poured = List<Piece>()
+    while @pours.get(number) is some((event, area)) and event.date <= period.last {
+      // Each tongue has a stream of its own, so its scallops don't depend on any other event.
+      var rng = random.stream(0, number)
+      start = period.column(event.date, event.minute)
+      tongue = heap.pour(start, area, scallops.outline(heap.levels[start..], area, edit rng))
+      kind_number = kinds.get_or_insert(event.kind, kinds.size)
+      poured.push(Piece { event, number, kind_number, tongue })
+      number += 1
+    }
+
+    running_over = poured
+      .filter(piece => piece.tongue.end() > paper.width - shadow_reach)
+      .map(piece => Piece { ..piece, tongue: piece.tongue.on_next_sheet() })
+    surface = copy heap.levels[..paper.width + 1]
+    handle(Sheet { index, period, spoon: @spoon, carried, poured, surface })
+    carried = running_over
+    heap.turn_page(dribble)
+  }
+}

@@ -1,0 +1,69 @@
+import ./helpers { Step, day, events_after, log_of, sheets_of }
+
+// The top and bottom of each tongue that has any thickness at a column, from the floor up.
+fn layers_at(sheet: Sheet, column: Int) -> List<(Int, Int, Int)> {
+  var layers = List<(Int, Int, Int)>()
+  for piece in sheet.carried + sheet.poured {
+    tongue = piece.tongue
+    if tongue.thickness_at(column) == 0 { continue }
+    bottom = tongue.base[column - tongue.start]
+    layers.push((piece.number, bottom, bottom + tongue.thickness_at(column)))
+  }
+
+  layers
+}
+
+test "neighbouring sheets join, tongue for tongue" (steps: List<Step>) {
+  sheets = sheets_of(log_of(steps))
+  for at in 1..sheets.size {
+    expect sheets[at - 1].surface[paper.width] == sheets[at].surface[0]
+    expect layers_at(sheets[at - 1], paper.width) == layers_at(sheets[at], 0)
+  }
+}
+
+test "a sheet's tongues fill it from the plain foam to the surface" (
+  steps: List<Step>,
+  column: paper.Column,
+) {
+  for sheet in sheets_of(log_of(steps)) {
+    var level = if sheet.index == 0 { scallops.spill()[column] } else { scallops.dribble()[column] }
+    for (_, bottom, top) in layers_at(sheet, column) {
+      expect bottom == level
+      level = top
+    }
+
+    expect level == sheet.surface[column]
+  }
+}
+
+test "every event is poured once, on its own month's sheet" (steps: List<Step>) {
+  log = log_of(steps)
+  sheets = sheets_of(log)
+  expect sheets.flat_map(sheet => sheet.poured.map(piece => piece.event)) == log
+  for sheet in sheets {
+    for piece in sheet.poured {
+      expect (piece.event.date.year - 2026) * 12 + piece.event.date.month - 1 == sheet.index
+    }
+  }
+}
+
+test "later events leave the finished sheets alone" (steps: List<Step>, later: List<Step>) {
+  log = log_of(steps)
+  before = sheets_of(log)
+  next_month = before[before.size - 1].period.last.plus_days(1) else panic("too far ahead")
+  expect sheets_of(log + events_after(next_month, later))[..before.size] == before
+}
+
+test "after the last event the dribble carries on" {
+  sheets = sheets_of(log_of([]), 4)
+  expect sheets[3].poured.is_empty() and sheets[3].carried.is_empty()
+  expect sheets[3].surface.all(level => level >= foam.thinnest)
+}
+
+test "what can't be drawn is refused before any sheet is made" {
+  expect Eruption.new([]) fails :no_events
+
+  giant = Event { date: day("2026-02-01"), size: 9_000_000_000_000 }
+  expect Eruption.new(log_of([]) + [giant]) fails :too_large(_)
+  expect Eruption.new(log_of([])).each_sheet(96_000, _ => panic("too soon")) fails :past_calendar
+}
