@@ -1,0 +1,44 @@
+// The craft box: the coloured papers, and what every part of the picture needs to cut and stick.
+import markup
+
+pub const ink = "#33283f"
+pub const cream = "#fffaea"
+
+// A kind's paper, and the paler one that its froth is cut from.
+pub data Color { main: Text, pale: Text }
+
+const papers: List<Color> = [
+  Color { main: "#e8493c", pale: "#ffc4b5" },
+  Color { main: "#f7a91c", pale: "#ffe8ae" },
+  Color { main: "#16a096", pale: "#b2ece0" },
+  Color { main: "#7c55c7", pale: "#dbcbf8" },
+  Color { main: "#f272a8", pale: "#ffd6e6" },
+  Color { main: "#2f7fd6", pale: "#bddffc" },
+  Color { main: "#7db932", pale: "#dcf2ae" },
+  Color { main: "#a32a5e", pale: "#eeb2cb" },
+  Color { main: "#9a6238", pale: "#e8cba8" },
+  Color { main: "#34457f", pale: "#b7c1ea" },
+]
+
+// When the papers run out, hues go round by the golden angle, which keeps neighbours apart.
+pub fn color(number: Size) -> Color {
+  if number < papers.size { return papers[number] }
+  hue = number * 137 % 360
+  Color { main: "hsl({hue},{45 + number % 3 * 12}%,47%)", pale: "hsl({hue},70%,86%)" }
+}
+
+// Lifts pieces off the page, so that they cast a shadow. It needs `definitions`.
+pub fn raised(pieces: Html) -> Html { "<g filter='url(#raised)'>{pieces}</g>\n" }
+
+// The grain's tile divides a sheet's width, so it lines up across a join.
+pub const definitions: Html = """
+  <filter id="raised" x="-30%" y="-30%" width="160%" height="160%" color-interpolation-filters="sRGB">
+  <feGaussianBlur in="SourceAlpha" stdDeviation="1.2"/><feOffset dx="2.5" dy="3.5"/>
+  <feColorMatrix values="0 0 0 0 .2 0 0 0 0 .12 0 0 0 0 .22 0 0 0 .32 0"/>
+  <feMerge><feMergeNode/><feMergeNode in="SourceGraphic"/></feMerge>
+  </filter>
+  <pattern id="grain" width="100" height="110" patternUnits="userSpaceOnUse" fill="none" stroke-width=".7">
+  <path d="M6 9l5 2M41 21l-3 5M77 6l6-1M19 47l6-3M62 54l2 5M88 38l4 4M9 88l2-5M47 82l6 1M79 97l-4 4" stroke="#fff" opacity=".35"/>
+  <path d="M25 14l3 4M59 33l5-1M92 70l-2 5M33 65l-4 2M28 102l5-2M67 77l2-3M4 30l1 4" stroke="#321" opacity=".1"/>
+  </pattern>
+  """

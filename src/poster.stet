@@ -1,0 +1,41 @@
+// Sticks the layers of a sheet together, from the back to the front, as an SVG file.
+import markup
+import ./craft
+import ./flow { Sheet }
+import ./foam
+import ./froth
+import ./paper
+
+// The room that's kept above the foam for the heading and the flags.
+const headroom = 190
+
+// Extra paper comes in strips of this height.
+const strip = 110
+
+// How much taller than usual the paper has to be, so that it cuts off none of the foam.
+pub fn extra_height(surface: [Int]) -> Size {
+  claim every level in surface { level <= (paper.floor + result - headroom) * foam.per_unit }
+  claim if surface.all(level => level <= 670 * foam.per_unit) { result == 0 }
+
+  peak = surface.max() else return 0
+  max(peak.ceil_div(foam.per_unit) + headroom - paper.floor, 0).round_up(strip)
+}
+
+pub fn draw(sheet: Sheet) -> Text {
+  top = -extra_height(sheet.surface)
+  height = paper.height - top
+  page: Html = """
+    <svg xmlns="http://www.w3.org/2000/svg" width="{millimetres(paper.width)}mm" height="{millimetres(height)}mm" viewBox="0 {top} {paper.width} {height}">
+    <defs>{craft.definitions}
+    <clipPath id="sheet"><rect y="{top}" width="{paper.width}" height="{height}"/></clipPath></defs>
+    <g clip-path="url(#sheet)">
+    <rect y="{top}" width="{paper.width}" height="{height}" fill="#cfdde0"/>
+    {froth.draw(sheet)}
+    <rect y="{top}" width="{paper.width}" height="{height}" fill="url(#grain)"/>
+    </g></svg>
+
+    """
+  page.xml()
+}
+
+fn millimetres(units: Int) -> Int { units * 3 / 10 }
