@@ -4,24 +4,33 @@ import io
 import system
 import ./events { BadRow, Event }
 import ./flow { Eruption, Refusal }
+import ./invent
 import ./poster
 import ./scale { Spoon }
 
 // Turns a dated log into cut-paper posters of a science fair eruption, a sheet for each month.
+// With no log, it invents one.
 data Options {
-  log: cli.FileOrDash,  // CSV rows of date, kind, size and label, or - for standard input
-  out: cli.File?,       // the folder to save the sheets in (default: posters)
-  spoon: Spoon?,        // the size of one spoonful (default: to suit the first sheet)
-  sheets: Count?,       // how many sheets to save (default: up to the last event)
-  print: Count?,        // print this one sheet, and save nothing
-} where print is none or (out is none and sheets is none), "--print can't go with --out or --sheets"
+  log: cli.FileOrDash?,   // CSV rows of date, kind, size and label, or - for standard input
+  out: cli.File?,         // the folder to save in (default: posters, or posters/invented)
+  spoon: Spoon?,          // the size of one spoonful (default: to suit the first sheet)
+  sheets: Count?,         // how many sheets to save (default: up to the last event, or 6 invented)
+  print: Count?,          // print this one sheet, and save nothing
+  invent: invent.Topic?,  // what an invented log is about (default: books)
+  seed: Int?,             // invent a different log (default: 1)
+}
+  where print is none or (out is none and sheets is none),
+    "--print can't go with --out or --sheets",
+    log is none or (invent is none and seed is none), "--invent and --seed can't go with a log"
 
 Options is cli.Cli {
   log as "LOG",
   out as "-o --out FOLDER",
   spoon as "--spoon SIZE",
   sheets as "--sheets N",
-  print as "--print N"
+  print as "--print N",
+  invent as "--invent",
+  seed as "--seed N"
 }
 
 type Count = Int where 1 <= it <= 120_000  // There are no more months than this.
@@ -65,11 +74,28 @@ fn save_if_changed(path: Path, svg: Str) -> Outcome {
   if is_new { :new } else { :redrawn }
 }
 
-fn run(options: Options) {
-  eruption = Eruption.new(read_log(options.log), options.spoon)
+fn draw_log(log: cli.FileOrDash, options: Options) {
+  eruption = Eruption.new(read_log(log), options.spoon)
   if options.print is some(number) { return print_sheet(eruption, number) }
   folder: Path = options.out?.path() else "posters"
   save_sheets(eruption, options.sheets else eruption.sheet_count(), folder)
+}
+
+// These go in a folder of their own, so that a forgotten LOG doesn't overwrite real sheets.
+fn draw_invented(options: Options) {
+  count = options.print else options.sheets else 6
+  text = invent.log(options.invent else :books, options.seed else 1, count)
+    else fail Refusal.past_calendar
+  eruption = Eruption.new(events.parse(text).events, options.spoon)
+  if options.print is some(number) { return print_sheet(eruption, number) }
+  folder: Path = options.out?.path() else "posters/invented"
+  save_sheets(eruption, count, folder)
+  io.save("{folder}/invented.csv", text)
+  Console.print("{folder}/invented.csv: the log")
+}
+
+fn run(options: Options) {
+  if options.log is some(log) { draw_log(log, options) } else { draw_invented(options) }
 }
 
 fn explain(refusal: Refusal) -> Text {

@@ -71,6 +71,17 @@ test "a log that can't be drawn saves nothing" with scenarios {
 }
 
 test "a wrong option is refused" with scenarios {
-  wrong = each("--spoon 0", "--sheets 0", "--print 0", "--print 1 --sheets 2")
+  wrong = each("--spoon 0", "--sheets 0", "--print 0", "--print 1 --sheets 2", "--seed 2")
   with_tool(() => { expect run_command("books.csv {wrong}").exit_code == 2 })
+}
+
+test "with no log it invents one, and saves it beside the sheets" with scenarios {
+  with_tool(() => {
+    expect run_command("").stdout.contains("posters/invented/sheet-006.svg: February 2027")
+    expect read_file("posters/sheet-001.svg") is none
+    expect run_command("posters/invented/invented.csv --print 2").stdout
+      == read_file("posters/invented/sheet-002.svg")
+    expect run_command("--print 2").stdout == read_file("posters/invented/sheet-002.svg")
+    expect run_command("--invent goals --print 1").stdout != run_command("--print 1").stdout
+  })
 }
