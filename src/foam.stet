@@ -94,3 +94,6 @@ fn share_out(area: Area, weights: [Weight]) -> List<Int> {
 
   shares
 }
+
+// Where a height is on the page.
+pub fn page_y(level: Int) -> Int { paper.floor - level.ceil_div(per_unit) }

@@ -11,3 +11,22 @@ pub const crater = 215
 
 // A position across a sheet, in units from its left edge.
 pub type Column = Int where 0 <= it < width
+
+// The heading takes this much from the top of the paper.
+pub const heading_height = 108
+
+// A rectangle on a sheet, with y running down the page.
+pub data Patch { left: Int, top: Int, right: Int, bottom: Int }
+
+pub fn Patch.overlaps(self, other: Patch) -> Bool {
+  @left < other.right and other.left < @right and @top < other.bottom and other.top < @bottom
+}
+
+pub fn Patch.grown(self, margin: Int) -> Patch {
+  Patch {
+    left: @left - margin,
+    top: @top - margin,
+    right: @right + margin,
+    bottom: @bottom + margin,
+  }
+}

@@ -1,9 +1,11 @@
 // Sticks the layers of a sheet together, from the back to the front, as an SVG file.
 import markup
 import ./craft
+import ./flags
 import ./flow { Sheet }
 import ./foam
 import ./froth
+import ./lettering
 import ./paper
 
 // The room that's kept above the foam for the heading and the flags.
@@ -28,9 +30,9 @@ pub fn draw(sheet: Sheet) -> Text {
     <svg xmlns="http://www.w3.org/2000/svg" width="{millimetres(paper.width)}mm" height="{millimetres(height)}mm" viewBox="0 {top} {paper.width} {height}">
     <defs>{craft.definitions}
     <clipPath id="sheet"><rect y="{top}" width="{paper.width}" height="{height}"/></clipPath></defs>
-    <g clip-path="url(#sheet)">
+    <g clip-path="url(#sheet)" font-family="{lettering.fonts}" font-weight="bold">
     <rect y="{top}" width="{paper.width}" height="{height}" fill="#cfdde0"/>
-    {froth.draw(sheet)}
+    {froth.draw(sheet)}{flags.draw(sheet, top, [])}
     <rect y="{top}" width="{paper.width}" height="{height}" fill="url(#grain)"/>
     </g></svg>
 
