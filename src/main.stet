@@ -13,6 +13,7 @@ import ./scale { Spoon }
 data Options {
   log: cli.FileOrDash?,   // CSV rows of date, kind, size and label, or - for standard input
   out: cli.File?,         // the folder to save in (default: posters, or posters/invented)
+  title: Text = "",       // what the log is of, for the heading
   spoon: Spoon?,          // the size of one spoonful (default: to suit the first sheet)
   sheets: Count?,         // how many sheets to save (default: up to the last event, or 6 invented)
   print: Count?,          // print this one sheet, and save nothing
@@ -26,6 +27,7 @@ data Options {
 Options is cli.Cli {
   log as "LOG",
   out as "-o --out FOLDER",
+  title as "-t --title TEXT",
   spoon as "--spoon SIZE",
   sheets as "--sheets N",
   print as "--print N",
@@ -47,17 +49,17 @@ fn read_log(log: cli.FileOrDash) -> List<Event> {
 
 type NotText {}
 
-fn print_sheet(eruption: Eruption, number: Count) {
+fn print_sheet(eruption: Eruption, number: Count, title: Str) {
   eruption.each_sheet(number, sheet => {
-    if sheet.index == number - 1 { io.write_stdout(poster.draw(sheet)) }
+    if sheet.index == number - 1 { io.write_stdout(poster.draw(sheet, title)) }
   })
 }
 
-fn save_sheets(eruption: Eruption, count: Size, folder: Path) {
+fn save_sheets(eruption: Eruption, count: Size, folder: Path, title: Str) {
   eruption.each_sheet(count, sheet => {
     if sheet.index == 0 { io.make_folders(folder) }
     name = "sheet-{(sheet.index + 1).zero_pad(3)}.svg"
-    outcome = save_if_changed("{folder}/{name}", poster.draw(sheet))
+    outcome = save_if_changed("{folder}/{name}", poster.draw(sheet, title))
     tally = sheet.poured.size.with_noun("event", "events")
     taller = if poster.extra_height(sheet.surface) > 0 { ", on taller paper" } else { "" }
     Console.print("{folder}/{name}: {sheet.period.title()}, {tally}{taller} ({outcome.name})")
@@ -76,9 +78,9 @@ fn save_if_changed(path: Path, svg: Str) -> Outcome {
 
 fn draw_log(log: cli.FileOrDash, options: Options) {
   eruption = Eruption.new(read_log(log), options.spoon)
-  if options.print is some(number) { return print_sheet(eruption, number) }
+  if options.print is some(number) { return print_sheet(eruption, number, options.title) }
   folder: Path = options.out?.path() else "posters"
-  save_sheets(eruption, options.sheets else eruption.sheet_count(), folder)
+  save_sheets(eruption, options.sheets else eruption.sheet_count(), folder, options.title)
 }
 
 // These go in a folder of their own, so that a forgotten LOG doesn't overwrite real sheets.
@@ -87,9 +89,9 @@ fn draw_invented(options: Options) {
   text = invent.log(options.invent else :books, options.seed else 1, count)
     else fail Refusal.past_calendar
   eruption = Eruption.new(events.parse(text).events, options.spoon)
-  if options.print is some(number) { return print_sheet(eruption, number) }
+  if options.print is some(number) { return print_sheet(eruption, number, options.title) }
   folder: Path = options.out?.path() else "posters/invented"
-  save_sheets(eruption, count, folder)
+  save_sheets(eruption, count, folder, options.title)
   io.save("{folder}/invented.csv", text)
   Console.print("{folder}/invented.csv: the log")
 }

@@ -85,3 +85,10 @@ test "with no log it invents one, and saves it beside the sheets" with scenarios
     expect run_command("--invent goals --print 1").stdout != run_command("--print 1").stdout
   })
 }
+
+test "the title is on every sheet" with scenarios {
+  with_tool(() => {
+    expect run_command("books.csv -t Bedtime --print {each(1, 2)}").stdout
+      .contains(">Bedtime</text>")
+  })
+}

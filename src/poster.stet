@@ -1,5 +1,6 @@
 // Sticks the layers of a sheet together, from the back to the front, as an SVG file.
 import markup
+import ./captions
 import ./craft
 import ./flags
 import ./flow { Sheet }
@@ -23,7 +24,7 @@ pub fn extra_height(surface: [Int]) -> Size {
   max(peak.ceil_div(foam.per_unit) + headroom - paper.floor, 0).round_up(strip)
 }
 
-pub fn draw(sheet: Sheet) -> Text {
+pub fn draw(sheet: Sheet, title: Str = "") -> Text {
   top = -extra_height(sheet.surface)
   height = paper.height - top
   page: Html = """
@@ -32,7 +33,7 @@ pub fn draw(sheet: Sheet) -> Text {
     <clipPath id="sheet"><rect y="{top}" width="{paper.width}" height="{height}"/></clipPath></defs>
     <g clip-path="url(#sheet)" font-family="{lettering.fonts}" font-weight="bold">
     <rect y="{top}" width="{paper.width}" height="{height}" fill="#cfdde0"/>
-    {froth.draw(sheet)}{flags.draw(sheet, top, [])}
+    {froth.draw(sheet)}{flags.draw(sheet, top, [])}{captions.draw(sheet, top, title)}
     <rect y="{top}" width="{paper.width}" height="{height}" fill="url(#grain)"/>
     </g></svg>
 
