@@ -8,6 +8,7 @@ import ./foam
 import ./froth
 import ./lettering
 import ./paper
+import ./scenery
 
 // The room that's kept above the foam for the heading and the flags.
 const headroom = 190
@@ -32,8 +33,8 @@ pub fn draw(sheet: Sheet, title: Str = "") -> Text {
     <defs>{craft.definitions}
     <clipPath id="sheet"><rect y="{top}" width="{paper.width}" height="{height}"/></clipPath></defs>
     <g clip-path="url(#sheet)" font-family="{lettering.fonts}" font-weight="bold">
-    <rect y="{top}" width="{paper.width}" height="{height}" fill="#cfdde0"/>
-    {froth.draw(sheet)}{flags.draw(sheet, top, [])}{captions.draw(sheet, top, title)}
+    {scenery.draw(sheet.index, top)}
+    {froth.draw(sheet)}{flags.draw(sheet, top, scenery.keep_clear(sheet.index))}{captions.draw(sheet, top, title)}
     <rect y="{top}" width="{paper.width}" height="{height}" fill="url(#grain)"/>
     </g></svg>
 
