@@ -1,16 +1,32 @@
 // The places that the foam runs through. A place begins a little way into its sheet, so the two
 // sides of a join always show the same wall or sky, and nothing else in the scenery touches one.
 import markup
+import random
 import ./craft
+import ./outdoors
 import ./paper { Patch }
 
-pub table Place | wall: Str | dado: Str | ground: Str {
-  hall          | "#a9cbc6" | "#86b0ad" | "#b07f52"
-  corridor      | "#ecd3a2" | "#cfa97e" | "#6f8f88"
+// Outdoors, `upper` is the sky and `lower` is the hills.
+table Place   | upper: Str | lower: Str | ground: Str | is_indoors: Bool {
+  hall        | "#a9cbc6"  | "#86b0ad"  | "#b07f52"   | true
+  corridor    | "#ecd3a2"  | "#cfa97e"  | "#6f8f88"   | true
+  car_park    | "#a8cfe0"  | "#a3c2a4"  | "#6d6f7f"   | false
+  high_street | "#a8cfe0"  | "#a3c2a4"  | "#8d8489"   | false
+  avenue      | "#a8cfe0"  | "#a3c2a4"  | "#7c8088"   | false
+  park        | "#a8cfe0"  | "#a3c2a4"  | "#5f9160"   | false
+  harbour     | "#a8cfe0"  | "#a3c2a4"  | "#9a8268"   | false
 }
 
-pub fn place_of(sheet_index: Size) -> Place {
-  if sheet_index == 0 { :hall } else { :corridor }
+// Once it's out of the school, the foam goes round and round the town.
+const town: List<Place> = [:high_street, :avenue, :park, :harbour]
+
+fn place_of(sheet_index: Size) -> Place {
+  match sheet_index {
+    0 => :hall
+    1 => :corridor
+    2 => :car_park
+    else => town[(sheet_index - 3) % town.size]
+  }
 }
 
 const threshold = 64
@@ -31,26 +47,51 @@ pub fn keep_clear(sheet_index: Size) -> List<Patch> {
 
 pub fn draw(sheet_index: Size, top: Int) -> Html {
   place = place_of(sheet_index)
-  var layers: List<Html> = [backdrop(place, paper.width, top)]
-  if sheet_index > 0 {
-    layers.push(backdrop(place_of(sheet_index - 1), threshold, top))
-  }
-
+  var rng = random.stream(3, sheet_index)
+  var layers: List<Html> = [background(place, paper.width, top), ground(place, paper.width)]
+  if sheet_index > 0 { layers.push(end_of(place_of(sheet_index - 1), top)) }
+  if not place.is_indoors { layers.push(outdoors.sky(edit rng)) }
   layers.push(match place {
     :hall => "{hall}{bunting()}{volcano}"
     :corridor => "{corridor}{doorway(top, "#8f7a78")}"
+    :car_park => "{outdoors.car_park(edit rng)}{doorway(top, "#b5796a")}"
+    :high_street => outdoors.high_street(edit rng)
+    :avenue => outdoors.avenue(edit rng)
+    :park => outdoors.park(edit rng)
+    :harbour => outdoors.harbour(edit rng)
   })
 
   Html.join(layers)
 }
 
-// Covers the sheet from its left edge as far as `right`.
-fn backdrop(place: Place, right: Int, top: Int) -> Html {
+// The last of the place before. The sky and the hills just carry on.
+fn end_of(place: Place, top: Int) -> Html {
+  if not place.is_indoors { return ground(place, threshold) }
+  "{background(place, threshold, top)}{ground(place, threshold)}"
+}
+
+// Covers the sheet from its left edge as far as `right`. The hills are level at both edges.
+fn background(place: Place, right: Int, top: Int) -> Html {
+  lower: Html = if place.is_indoors {
+    """
+      <path d="M0 620H{right}V{skirting}H0z" fill="{place.lower}"/>
+      <path d="M0 614H{right}v9H0zM0 {skirting - 12}H{right}v12H0z" fill="#f3ead2"/>
+      """
+  } else {
+    """
+      <path d="M0 600C180 600 240 500 440 500S700 610 860 610 980 530 1120 530 1280 600 1400 600V{skirting}H0z" fill="#aecdc4"/>
+      <path d="M0 640C160 640 300 690 460 690S700 600 900 600 1240 640 1400 640V{skirting}H0z" fill="{place.lower}"/>
+      """
+  }
+
+  "<path d='M0 {top}H{right}V{paper.height}H0z' fill='{place.upper}'/>{lower}\n"
+}
+
+// Outdoors there's no doorway to hide the change of ground, so it's cut on the slant.
+fn ground(place: Place, right: Int) -> Html {
+  slant = if place.is_indoors { 0 } else { 90 }
   """
-    <path d="M0 {top}H{right}V{paper.height}H0z" fill="{place.wall}"/>
-    <path d="M0 620H{right}V{skirting}H0z" fill="{place.dado}"/>
-    <path d="M0 614H{right}v9H0zM0 {skirting - 12}H{right}v12H0z" fill="#f3ead2"/>
-    <path d="M0 {skirting}H{right}V{paper.height}H0z" fill="{place.ground}"/>
+    <path d="M0 {skirting}H{right}L{right + slant} {paper.height}H0z" fill="{place.ground}"/>
     <path d="M0 816H{right}M0 842H{right}M0 874H{right}M0 918H{right}M0 966H{right}" stroke="#331f38" stroke-width="2" opacity=".12"/>
 
     """
@@ -89,7 +130,18 @@ test "the volcano is on the first sheet only" {
   expect draw(index, 0).text().contains("MY VOLCANO") == (index == 0)
 }
 
-test "a sheet begins with the wall that the one before ended with" {
+test "a sheet begins with the wall and the ground that the one before ended with" {
   index = each(1..10)
-  expect draw(index, 0).text().contains(backdrop(place_of(index - 1), threshold, 0).text())
+  before = place_of(index - 1)
+  place = place_of(index)
+  svg = draw(index, 0).into_text()
+  expect svg.contains(ground(before, threshold).text())
+  expect svg.contains(background(before, threshold, 0).text())
+    or background(before, paper.width, 0).text() == background(place, paper.width, 0).text()
+}
+
+test "the foam goes through the corridor and the car park, and then round the town" {
+  expect List.filled_by(8, index => place_of(index))
+    == [:hall, :corridor, :car_park, :high_street, :avenue, :park, :harbour, :high_street]
+  expect draw(3, 0).text() != draw(7, 0).text()
 }
