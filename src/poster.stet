@@ -2,6 +2,7 @@
 import markup
 import ./captions
 import ./craft
+import ./debris { Debris }
 import ./flags
 import ./flow { Sheet }
 import ./foam
@@ -25,6 +26,19 @@ pub fn extra_height(surface: [Int]) -> Size {
   max(peak.ceil_div(foam.per_unit) + headroom - paper.floor, 0).round_up(strip)
 }
 
+fn layers(sheet: Sheet, top: Int, title: Str) -> List<Html> {
+  fixtures = scenery.keep_clear(sheet.index)
+  debris = Debris.new(sheet, top, fixtures)
+  [
+    scenery.draw(sheet.index, top),
+    debris.behind_foam(),
+    froth.draw(sheet),
+    debris.before_foam(),
+    flags.draw(sheet, top, fixtures + debris.patches()),
+    captions.draw(sheet, top, title),
+  ]
+}
+
 pub fn draw(sheet: Sheet, title: Str = "") -> Text {
   top = -extra_height(sheet.surface)
   height = paper.height - top
@@ -33,8 +47,7 @@ pub fn draw(sheet: Sheet, title: Str = "") -> Text {
     <defs>{craft.definitions}
     <clipPath id="sheet"><rect y="{top}" width="{paper.width}" height="{height}"/></clipPath></defs>
     <g clip-path="url(#sheet)" font-family="{lettering.fonts}" font-weight="bold">
-    {scenery.draw(sheet.index, top)}
-    {froth.draw(sheet)}{flags.draw(sheet, top, scenery.keep_clear(sheet.index))}{captions.draw(sheet, top, title)}
+    {layers(sheet, top, title)}
     <rect y="{top}" width="{paper.width}" height="{height}" fill="url(#grain)"/>
     </g></svg>
 
