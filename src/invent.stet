@@ -7,10 +7,10 @@ pub type Topic = books | feeds | goals
 
 // Life goes round these, for a random number of days each.
 table Spell | shortest: Int | longest: Int | books: F64 | feeds: F64 | goals: F64 {
-  steady    | 5             | 10           | 0.35       | 6.0        | 0.6
-  busy      | 5             | 8            | 1.3        | 9.0        | 2.2
-  easing    | 2             | 5            | 0.25       | 5.0        | 0.4
-  quiet     | 9             | 15           | 0.0        | 2.0        | 0.0
+  steady    | 3             | 16           | 0.45       | 6.0        | 0.7
+  busy      | 4             | 8            | 1.3        | 9.0        | 2.2
+  easing    | 2             | 12           | 0.35       | 5.0        | 0.5
+  quiet     | 8             | 15           | 0.0        | 2.0        | 0.0
 }
 
 const first_day = time.Date { year: 2026, month: 9, day: 1 }
@@ -19,7 +19,7 @@ const first_day = time.Date { year: 2026, month: 9, day: 1 }
 pub fn log(topic: Topic, seed: Int, months: Int) -> Text? {
   last_day = (try first_day.year_month().plus_months(months - 1)).last_day()
   var rng = random.new(seed), text = "date,kind,size,label\n"
-  var spell = Spell.steady, days_left = spell.shortest
+  var spell = Spell.steady, days_left = 7
   for date in first_day.through(last_day) {
     if days_left == 0 {
       spell = Spell.all[(Int(spell) + 1) % Spell.all.size]

@@ -22,7 +22,7 @@ pub fn area_of(size: EventSize, spoon: Spoon) -> Area? {
 }
 
 // This much foam fills a month's sheet pleasantly, and leaves room for a few times as much.
-const spoons_a_day = 3.2
+const spoons_a_day = 4.0
 
 // A month with fewer events is taken to be a quiet one, so that no one tongue swamps the sheet.
 const fewest_a_day = 0.2

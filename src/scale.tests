@@ -15,8 +15,8 @@ test "an area that's too large is refused" {
 }
 
 test "the spoon is a round number that suits the first sheet" {
-  expect suitable_spoon(sized(240, 120), 30) == 300
-  expect suitable_spoon(sized(12, 333), 30) == 41
+  expect suitable_spoon(sized(240, 120), 30) == 240
+  expect suitable_spoon(sized(12, 333), 30) == 33
 }
 
 test "one event is scaled as if it were one of a few" {

@@ -14,7 +14,7 @@ pub fn outline(levels: [Int], area: Area, edit rng: Rng) -> Outline {
   length = tongue_length(wanted, units(levels[0]), edit rng)
   ground = levels[..length + 1].map(level => units(level))
   mean = wanted / F64(length)
-  radius = (5.5 + mean * 0.4).clamp(6.5, 26.0)
+  radius = (7.0 + mean * 0.36).clamp(7.0, 26.0)
 
   // The top follows a smoothed ground, so that it fills the scallops below and has its own.
   swell = List.filled_by(length + 1, at => swell_at(F64(at) / F64(length)))
@@ -30,7 +30,7 @@ fn units(hundredths: Int) -> F64 { F64(hundredths) / F64(foam.per_unit) }
 
 // A tongue that lands high on the heap runs further, as it slides down the front.
 fn tongue_length(area: F64, height: F64, edit rng: Rng) -> Int {
-  length = max((area * 5.0).sqrt(), 30.0 + height * 1.1) * (0.85 + 0.3 * rng.float())
+  length = ((area * 4.5).sqrt() + height * 0.5) * (0.8 + 0.4 * rng.float())
   length.to_int_clamped(24, paper.width)
 }
 
