@@ -31,16 +31,42 @@ pub type Eruption { timeline: Timeline, pub readonly spoon: Spoon, pours: List<(
 pub fn Eruption.new(events: [Event], chosen_spoon: Spoon? = none) -> Eruption {
   first = events.first() else fail Refusal.no_events
   timeline = Timeline { start: first.date }
-  opening = timeline.period(0) else panic("there's always a first sheet")
-  spoon = chosen_spoon
-    else scale.suitable_spoon(events.filter(event => event.date <= opening.last), opening.days())
+  poured_with(events, timeline, chosen_spoon else fitting_spoon(events, timeline))
+}
 
+fn poured_with(events: [Event], timeline: Timeline, spoon: Spoon) -> Eruption {
   var pours = List<(Event, Area)>()
   for event in events {
     pours.push((event, scale.area_of(event.size, spoon) else fail Refusal.too_large(event)))
   }
 
   Eruption { timeline, spoon, pours }
+}
+
+// The first sheet's foam stays under this, which leaves room for the head teacher on top.
+const highest_first_peak = 560 * foam.per_unit
+
+// A month's worth of foam would be too tall if it came in a few days, as it does in a log that was
+// only just begun. So this tries larger spoons until it fits. It mustn't look at any later event.
+fn fitting_spoon(events: [Event], timeline: Timeline) -> Spoon {
+  opening = timeline.period(0) else panic("there's always a first sheet")
+  first_events = events.filter(event => event.date <= opening.last)
+  var spoon = scale.suitable_spoon(first_events, opening.days())
+  while poured_with(first_events, timeline, spoon).rises_above(highest_first_peak) {
+    spoon = scale.larger(spoon) else break
+  }
+
+  spoon
+}
+
+// This looks at the first sheet, and at what runs over from it.
+fn Eruption.rises_above(self, height: Int) -> Bool {
+  var is_above = false
+  @each_sheet(if @timeline.period(1) is none { 1 } else { 2 }, sheet => {
+    if sheet.surface.any(level => level > height) { is_above = true }
+  })
+
+  is_above
 }
 
 // How many sheets it takes to reach the last event.

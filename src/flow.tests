@@ -67,3 +67,13 @@ test "what can't be drawn is refused before any sheet is made" {
   expect Eruption.new(log_of([]) + [giant]) fails :too_large(_)
   expect Eruption.new(log_of([])).each_sheet(96_000, _ => panic("too soon")) fails :past_calendar
 }
+
+test "the first sheet's foam fits, even if it all comes in one day" {
+  date = day(each("2026-01-01", "2026-01-31", "9999-12-31"))
+  sheet = sheets_of(List.filled(each(1, 8, 40), Event { date, size: each(0.5, 120) }))[0]
+  expect sheet.surface.all(level => level <= highest_first_peak)
+
+  // It isn't shrunk to nothing, though the calendar's last sheet has only a day's worth.
+  least = if sheet.period.days() == 1 { 600_000 } else { 2_000_000 }
+  expect sheet.poured.sum(piece => piece.tongue.thickness.sum()) > least
+}

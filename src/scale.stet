@@ -36,6 +36,11 @@ pub fn suitable_spoon(first_events: [Event], days: Int) -> Spoon {
   Amount.units(two_figures((per_day / spoons_a_day).to_int_clamped(1)))
 }
 
+// A round spoon that's about a quarter larger, or none if there's no such number.
+pub fn larger(spoon: Spoon) -> Spoon? {
+  Amount.units(two_figures(try spoon.units.checked_add(spoon.units / 4 + 1)))
+}
+
 fn two_figures(number: Int) -> Int {
   var step = 1
   while number / step >= 100 { step *= 10 }

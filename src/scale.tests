@@ -28,3 +28,7 @@ test "the smallest and largest sizes have a spoon" {
   expect suitable_spoon(sized(1, 0.000001), 30) == 0.000001
   expect suitable_spoon(sized(500, 9_000_000_000_000), 1) == 9_200_000_000_000
 }
+
+test "a larger spoon is larger" (spoon: Spoon) {
+  if larger(spoon) is some(next) { expect next > spoon } else { expect spoon > 7_000_000_000_000 }
+}
