@@ -8,19 +8,21 @@ import ./foam { Tongue }
 import ./lettering
 import ./paper { Patch }
 
-// The more events a sheet has, the smaller its flags. Small ones have no line of details.
-data Style { font: Int, details_font: Int?, height: Int, letters: Int }
-
-table style_for(events: Size) -> Style {
-  0..=24    => Style { font: 15, details_font: 10, height: 36, letters: 28 }
-  25..=50   => Style { font: 12, details_font: 9, height: 29, letters: 22 }
-  51..=110  => Style { font: 11, details_font: none, height: 17, letters: 18 }
-  111..=300 => Style { font: 8, details_font: none, height: 12, letters: 14 }
-  else      => Style { font: 6, details_font: none, height: 9, letters: 12 }
+// From the largest to the smallest. Small flags have no line of details, and their toothpicks are
+// fine enough that a forest of them doesn't hide the foam.
+table Style | most: Int? | font: Int | details_font: Int? | height: Int | letters: Int | pick: Str {
+  large     | 24         | 15        | 10                 | 36          | 28           | "2.4"
+  medium    | 50         | 12        | 9                  | 29          | 22           | "1.8"
+  small     | 110        | 11        | none               | 17          | 18           | "1.3"
+  tiny      | 300        | 8         | none               | 12          | 14           | ".7"
+  speck     | none       | 6         | none               | 9           | 12           | ".2"
 }
 
 // The toothpick stands at `x`, from `foot` up to the cloth, which flies to one side of it.
 data Flag { x: Int, foot: Int, cloth: Patch }
+
+// There is a flag for each of a sheet's events, in the same order.
+data Planting { style: Style, flags: List<Flag>, is_crowded: Bool }
 
 const edge_margin = 6
 const longest_lift = 520
@@ -30,9 +32,9 @@ const crossing_cost = 60
 
 // `top` is the top of the paper, and the flags keep off the `obstacles`.
 pub fn draw(sheet: Sheet, top: Int, obstacles: [Patch]) -> Html {
-  style = style_for(sheet.poured.size)
+  Planting { style, flags, .. } = plant(sheet, top, obstacles)
   var picks = List<Html>(), cloths = List<Html>()
-  for at, flag in plant(sheet, top, obstacles) {
+  for at, flag in flags {
     picks.push(draw_pick(flag, sheet.poured[at], style))
     cloths.push(draw_cloth(flag, sheet.poured[at], style))
   }
@@ -40,12 +42,25 @@ pub fn draw(sheet: Sheet, top: Int, obstacles: [Patch]) -> Html {
   craft.raised("{picks}{cloths}")
 }
 
-fn plant(sheet: Sheet, top: Int, obstacles: [Patch]) -> List<Flag> {
-  claim result.size == sheet.poured.size
+// Uses the largest flags that all find room.
+fn plant(sheet: Sheet, top: Int, obstacles: [Patch]) -> Planting {
+  claim result.flags.size == sheet.poured.size
 
-  style = style_for(sheet.poured.size)
+  for style in Style.all {
+    if style.most is some(most) and sheet.poured.size <= most {
+      planting = plant_in_style(sheet, style, top, obstacles)
+      if not planting.is_crowded { return planting }
+    }
+  }
+
+  plant_in_style(sheet, :speck, top, obstacles)
+}
+
+fn plant_in_style(sheet: Sheet, style: Style, top: Int, obstacles: [Patch]) -> Planting {
+  claim result.flags.size == sheet.poured.size
+
   ceiling = top + paper.heading_height
-  var flags = List<Flag>(), cloths = copy obstacles, picks = List<Patch>()
+  var flags = List<Flag>(), cloths = copy obstacles, picks = List<Patch>(), is_crowded = false
   for piece in sheet.poured {
     choices = lowest_flags(piece, sheet.surface, style)
     fitting = choices.filter_map(flag => flag.lifted_clear(cloths, ceiling))
@@ -57,10 +72,11 @@ fn plant(sheet: Sheet, top: Int, obstacles: [Patch]) -> List<Flag> {
       // The sky is full, so the rest are scattered over the others.
       flag = choices[piece.number % choices.size]
       flags.push(flag.lifted(min(piece.number * 37 % longest_lift, flag.cloth.top - ceiling)))
+      is_crowded = true
     }
   }
 
-  flags
+  Planting { style, flags, is_crowded }
 }
 
 // Every way to plant a flag, with its cloth just above the foam.
@@ -135,9 +151,8 @@ fn cloth_width(piece: Piece, style: Style) -> Int {
 }
 
 fn draw_pick(flag: Flag, piece: Piece, style: Style) -> Html {
-  thickness = (F64(style.font) / 6.5).to_fixed(1)
   """
-    <g stroke-width="{thickness}" stroke-linecap="round"><circle cx="{flag.x}" cy="{flag.foot}" r="{thickness}" fill="{craft.ink}"/>
+    <g stroke-width="{style.pick}" stroke-linecap="round"><circle cx="{flag.x}" cy="{flag.foot}" r="{style.pick}" fill="{craft.ink}"/>
     <path id="pick-{piece.number}" d="M{flag.x} {flag.foot}V{flag.cloth.top - 3}" stroke="#e6bf80"/></g>
 
     """
@@ -161,7 +176,7 @@ fn draw_cloth(flag: Flag, piece: Piece, style: Style) -> Html {
 
   """
     <g><title>{name_of(piece)} ({piece.event.kind}, {details_of(piece)})</title>
-    <path d="M{flag.x} {top}L{tip} {top - 1}l{inward} {style.height / 2 + 1}L{tip} {bottom}H{flag.x}z" fill="{color.pale}"/>
+    <path d="M{flag.x} {top}L{tip} {top - 1}l{inward} {style.height / 2 + 1}L{tip} {bottom}H{flag.x}z" fill="{color.pale}" stroke="{color.main}" stroke-width=".7"/>
     <path d="M{flag.x} {top}h{band}V{bottom}H{flag.x}z" fill="{color.main}"/>{words}</g>
 
     """

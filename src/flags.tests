@@ -3,7 +3,9 @@ import ./helpers { Step, day, log_of, sheets_of }
 import ./invent
 import ./poster
 
-fn planted(sheet: Sheet) -> List<Flag> { plant(sheet, -poster.extra_height(sheet.surface), []) }
+fn planted(sheet: Sheet) -> List<Flag> {
+  plant(sheet, -poster.extra_height(sheet.surface), []).flags
+}
 
 fn expect_well_planted(sheet: Sheet) {
   flags = planted(sheet)
@@ -52,4 +54,10 @@ test "a label is written as text, and a blank one is the kind" {
   svg = poster.draw(sheets_of(log)[0])
   expect svg.contains(">&lt;Tom &amp; Jerry&gt;\u{fffd}</text>")
   expect svg.contains(">nap</text>") and svg.contains(">1 Jan · 2.5</text>")
+}
+
+test "flags shrink when a burst at the edge of a sheet leaves them no room" {
+  burst = List.filled(20, Event { date: day("2026-02-28"), size: 5, label: "a longish label" })
+  planting = plant(sheets_of(log_of([]) + burst)[1], 0, [])
+  expect planting.style is :medium | :small and not planting.is_crowded
 }
