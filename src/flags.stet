@@ -30,6 +30,9 @@ const longest_lift = 520
 // Crossing another flag or its toothpick is as bad as this much more toothpick.
 const crossing_cost = 60
 
+// Two toothpicks in one line leave it unclear which flag is whose.
+const sharing_cost = 150
+
 // `top` is the top of the paper, and the flags keep off the `obstacles`.
 pub fn draw(sheet: Sheet, top: Int, obstacles: [Patch]) -> Html {
   Planting { style, flags, .. } = plant(sheet, top, obstacles)
@@ -131,7 +134,8 @@ fn Flag.cost(self, tongue: Tongue, cloths: [Patch], picks: [Patch]) -> Int {
   pick = @pick()
   crossings =
     cloths.count(cloth => cloth.overlaps(pick)) + picks.count(other => other.overlaps(@cloth))
-  @foot - @cloth.bottom + (@x - tongue.start) / 4 + min(crossings, 3) * crossing_cost
+  sharing = if picks.any(other => other.overlaps(pick)) { sharing_cost } else { 0 }
+  @foot - @cloth.bottom + (@x - tongue.start) / 4 + min(crossings, 3) * crossing_cost + sharing
 }
 
 fn name_of(piece: Piece) -> Str {

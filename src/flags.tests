@@ -61,3 +61,10 @@ test "flags shrink when a burst at the edge of a sheet leaves them no room" {
   planting = plant(sheets_of(log_of([]) + burst)[1], 0, [])
   expect planting.style is :medium | :small and not planting.is_crowded
 }
+
+test "events on one day get toothpicks that can be told apart" {
+  flags = planted(sheets_of(List.filled(5, Event { date: day("2026-01-01") }))[0])
+  for at, flag in flags {
+    expect flags[..at].all(other => (other.x - flag.x).abs() > 3)
+  }
+}
