@@ -7,12 +7,13 @@ fn between(text: Str, before: Str, after: Str) -> Str {
   rest.cut_text(after).0
 }
 
-// The corners of an event's tongue, in units across and hundredths up.
 fn corners(svg: Str, number: Int) -> List<(Int, Int)> {
-  numbers = between(svg, "id=\"tongue-{number}\" d=\"M", "z")
-    .replace("l", " ")
-    .words()
-    .map(word => word.to_int() else panic("not a number"))
+  points_of(between(svg, "id=\"tongue-{number}\" d=\"M", "z"))
+}
+
+// The corners of a path, in units across and hundredths up.
+fn points_of(path: Str) -> List<(Int, Int)> {
+  numbers = path.replace("l", " ").words().map(word => word.to_int() else panic("not a number"))
   var points = List<(Int, Int)>(), x = 0, y = 0
   for step in numbers.chunks(2) {
     x += step[0]
@@ -69,4 +70,13 @@ test "a sheet is A3, unless its foam needs taller paper" {
   expect draw(sheets[0]).contains(`width="420mm" height="297mm" viewBox="0 0 1400 990"`)
   expect extra_height(sheets[1].surface) > 0
   expect draw(sheets[1]).contains("viewBox=\"0 -{extra_height(sheets[1].surface)} 1400 ")
+}
+
+test "the dribble in the file runs unbroken past the right-hand edge" {
+  index = each(0, 1, 7)
+  svg = draw(sheets_of(log_of([]), 8)[index])
+  points = points_of(between(svg, "id='plain' d='M", "V"))
+  expect points[0].0 < if index == 0 { paper.crater } else { 0 }
+  expect points[points.size - 1].0 > 1400
+  expect points.all(((_, y)) => y >= 300)
 }
