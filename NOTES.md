@@ -16,3 +16,20 @@
 4. The flow never breaks, however long I log nothing, and it leaves by the right-hand edge.
 5. No event goes missing: each has a tongue that starts at its date, and a flag. A line that can't
    be read is refused by its number, and is never skipped.
+
+## Other rules
+- The first sheet begins on the first event's day. If that's after the 15th, the sheet takes in the
+  next month too. Until the first sheet is finished, its scale may change from run to run.
+- A tongue starts above its date and runs to the right, by at most a sheet's width, so the foam is
+  deepest a few days after the events that made it.
+- Rows may be in any order. Events at the same time keep their order, and time zones are ignored.
+- Cells are separated by commas, semicolons or tabs, whichever the first row has first. A header's
+  other columns are ignored, with a warning.
+- A missing kind is "event", a missing size is 1, and a missing label is the kind. Sizes are kept
+  to six decimal places. A size of 0 gets a flag and no foam, and a negative one is refused.
+- An event of more than 6,250,000 spoonfuls is refused, before anything is saved.
+- Kinds get their colours in the order that they first appear. Spelling and case tell them apart.
+- A long label is cut short on its flag, and shown in full when the pointer rests on it.
+- The head teacher and the debris need deep foam, and the cat needs about four days of dribble.
+- An invented log always starts on 1 September 2026, so asking for more sheets continues it.
+- Files that are already in the folder are replaced if they differ, and never removed.
