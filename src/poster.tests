@@ -1,60 +1,80 @@
 // These tests measure the SVG files themselves, as a person with a ruler would.
 import ./events { Event }
 import ./helpers { Step, day, events_after, log_of, sheets_of }
+import ./ruler { Point, Shape, shapes_of }
 
-fn between(text: Str, before: Str, after: Str) -> Str {
-  (_, some(rest)) = text.cut_text(before) else panic("not found")
-  rest.cut_text(after).0
+// The pale outline of a tongue, then its coloured body, and then its dots.
+fn tongue_shapes(shapes: [Shape], number: Int) -> List<Shape> {
+  first = ruler.find(shapes, "tongue-{number}")
+  count = shapes[first..].find_where(shape => shape.tag is "use" | "g") else panic("flags follow")
+  copy shapes[first..first + count]
 }
 
-fn corners(svg: Str, number: Int) -> List<(Int, Int)> {
-  points_of(between(svg, "id=\"tongue-{number}\" d=\"M", "z"))
-}
+fn outline_of(shapes: [Shape], number: Int) -> Shape { tongue_shapes(shapes, number)[0] }
 
-// The corners of a path, in units across and hundredths up.
-fn points_of(path: Str) -> List<(Int, Int)> {
-  numbers = path.replace("l", " ").words().map(word => word.to_int() else panic("not a number"))
-  var points = List<(Int, Int)>(), x = 0, y = 0
-  for step in numbers.chunks(2) {
-    x += step[0]
-    y += step[1]
-    points.push((x, y))
-  }
-
-  points
-}
-
-// The shoelace formula.
-fn twice_the_area(points: [(Int, Int)]) -> Int {
-  var sum = 0
-  for at, (x, y) in points {
-    (next_x, next_y) = points[(at + 1) % points.size]
-    sum += next_x * y - x * next_y
-  }
-
-  sum
-}
-
-test "each tongue in the file has its event's area, and is below the top" (steps: List<Step>) {
+test "each tongue on the paper has its event's area, and is below the top" (steps: List<Step>) {
   sheets = sheets_of(log_of(steps.first_items(12)))
   spoon = F64(sheets[0].spoon.units)
   for sheet in sheets {
-    svg = draw(sheet)
-    top = between(svg, "viewBox=\"0 ", " ").to_int() else panic("not a number")
+    shapes = shapes_of(draw(sheet))
+    top = shapes[0].point(0.0, ruler.numbers_in(shapes[0].get("viewBox"))[1]).height
     for piece in sheet.carried + sheet.poured {
-      points = corners(svg, piece.number)
-      wanted = F64(piece.event.size.units) / spoon * 40.0 * 40.0 * 100.0
-      expect (F64(twice_the_area(points)) / 2.0 - wanted).abs() <= 0.5001
-      expect points.all(((x, y)) => not (0 <= x <= 1400) or y < (860 - top) * 100)
+      outline = outline_of(shapes, piece.number)
+      wanted = F64(piece.event.size.units) / spoon * 40.0 * 40.0
+      expect (outline.area() - wanted).abs() <= 0.005001
+      expect outline.corners().all(point => not (0 <= point.x <= 140_000) or point.height < top)
     }
+  }
+}
+
+test "a tongue's colour fills most of its outline, and nothing strays outside" (steps: List<Step>) {
+  for sheet in sheets_of(log_of(steps.first_items(6))) {
+    shapes = shapes_of(draw(sheet))
+    for piece in sheet.carried + sheet.poured {
+      parts = tongue_shapes(shapes, piece.number)
+      (whole, body) = (parts[0].spans(), parts[1].spans())
+      expect body.size == whole.size
+      for column, span in body {
+        expect span.low == whole[column].low and span.high <= whole[column].high
+        expect 4 * (span.high - span.low) >= 3 * (whole[column].high - span.low)
+      }
+
+      for dot in parts[2..] {
+        (x, y) = (dot.number("cx"), dot.number("cy"))
+        first = dot.point(x - dot.number("rx"), y - dot.number("ry"))
+        last = dot.point(x + dot.number("rx"), y + dot.number("ry"))
+        for column in first.x / 100..=last.x / 100 {
+          expect body[column].low <= first.height < last.height <= body[column].high
+        }
+      }
+    }
+  }
+}
+
+test "on the paper, the tongues lie on the plain foam with no gap or overlap" (steps: List<Step>) {
+  for sheet in sheets_of(log_of(steps.first_items(6))) {
+    shapes = shapes_of(draw(sheet))
+    var foam_top = shapes[ruler.find(shapes, "plain")].spans()
+    for outline in shapes.filter(shape => shape.get("id").starts_with("tongue-")) {
+      for column, span in outline.spans() {
+        if not (0 <= column <= 1400) { continue }
+        expect span.low == foam_top[column].high
+        foam_top[column] = span
+      }
+    }
+
+    // The flags and the debris are placed by this surface.
+    left = if sheet.index == 0 { paper.crater } else { 0 }
+    for column in left..=1400 { expect foam_top[column].high == sheet.surface[column] }
   }
 }
 
 test "a tongue that crosses a join has the same outline in both files" {
   sheets = sheets_of(log_of([]) + [Event { date: day("2026-01-30"), size: 100 }], 2)
-  leaving = corners(draw(sheets[0]), 1)
-  expect leaving.any(((x, _)) => x > 1400)
-  expect corners(draw(sheets[1]), 1) == leaving.map(((x, y)) => (x - 1400, y))
+  leaving = outline_of(shapes_of(draw(sheets[0])), 1).corners()
+  expect leaving.any(point => point.x > 140_000)
+  expect outline_of(shapes_of(draw(sheets[1])), 1).corners()
+    == leaving.map(point => Point { ..point, x: point.x - 140_000 })
 }
 
 test "later events don't change a byte of a finished sheet" (steps: List<Step>, later: List<Step>) {
@@ -74,9 +94,9 @@ test "a sheet is A3, unless its foam needs taller paper" {
 
 test "the dribble in the file runs unbroken past the right-hand edge" {
   index = each(0, 1, 7)
-  svg = draw(sheets_of(log_of([]), 8)[index])
-  points = points_of(between(svg, "id='plain' d='M", "V"))
-  expect points[0].0 < if index == 0 { paper.crater } else { 0 }
-  expect points[points.size - 1].0 > 1400
-  expect points.all(((_, y)) => y >= 300)
+  shapes = shapes_of(draw(sheets_of(log_of([]), 8)[index]))
+  plain = shapes[ruler.find(shapes, "plain")].spans()
+  left = if index == 0 { paper.crater } else { 0 }
+  for column in left - 1..=1401 { expect plain.has(column) }
+  expect plain.all((_, span) => span.high >= 300)
 }
