@@ -77,3 +77,10 @@ test "the first sheet's foam fits, even if it all comes in one day" {
   least = if sheet.period.days() == 1 { 600_000 } else { 2_000_000 }
   expect sheet.poured.sum(piece => piece.tongue.thickness.sum()) > least
 }
+
+test "kinds are numbered as they first appear, and spelling and case tell them apart" {
+  log = ["b", "a", "b", "B", "a "].map(kind => Event { date: day("2026-01-01"), kind })
+    + ["c", "a"].map(kind => Event { date: day("2026-03-01"), kind })
+  expect sheets_of(log).flat_map(sheet => sheet.poured.map(piece => piece.kind_number))
+    == [0, 1, 0, 2, 3, 4, 1]
+}

@@ -2,6 +2,7 @@
 import time
 import ./events { Amount, Event, MinuteOfDay }
 import ./flow { Eruption, Sheet }
+import ./scale { Spoon }
 
 pub fn day(text: Str) -> time.Date { time.Date.parse(text) else panic("not a date") }
 
@@ -36,8 +37,8 @@ pub fn log_of(steps: [Step]) -> List<Event> {
   opening + events_after(start, steps)
 }
 
-pub fn sheets_of(log: [Event], count: Size? = none) -> List<Sheet> {
-  eruption = Eruption.new(log)
+pub fn sheets_of(log: [Event], count: Size? = none, spoon: Spoon? = none) -> List<Sheet> {
+  eruption = Eruption.new(log, spoon)
   var sheets = List<Sheet>()
   eruption.each_sheet(count else eruption.sheet_count(), sheet => sheets.push(sheet))
   sheets

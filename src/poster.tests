@@ -69,6 +69,63 @@ test "on the paper, the tongues lie on the plain foam with no gap or overlap" (s
   }
 }
 
+// The key's swatch is the shape just before a kind's name, below the floor.
+fn swatch_of(shapes: [Shape], kind: Str) -> Text {
+  name = shapes.find_where(shape => shape.words == kind and shape.number("y") > 860.0)
+    else panic("that kind isn't in the key")
+  shapes[name - 1].fill
+}
+
+// A flag's title, its cloth and the band round its toothpick.
+fn flag_shapes(shapes: [Shape], label: Str) -> List<Shape> {
+  title = shapes.find_where(shape => shape.tag == "title" and shape.words.starts_with("{label} ("))
+    else panic("there's no such flag")
+  copy shapes[title..title + 3]
+}
+
+fn expect_coloured_by_kind(sheets: [Sheet]) {
+  var colors = Map<Text, (Text, Text)>()
+  for sheet in sheets {
+    shapes = shapes_of(draw(sheet))
+    for piece in sheet.carried + sheet.poured {
+      parts = tongue_shapes(shapes, piece.number)
+      (pale, main) = colors.get_or_insert(piece.event.kind, (parts[0].fill, parts[1].fill))
+      expect (parts[0].fill, parts[1].fill) == (pale, main)
+      expect swatch_of(shapes, piece.event.kind) == main
+    }
+
+    for piece in sheet.poured.filter(piece => not piece.event.label.is_empty()) {
+      flag = flag_shapes(shapes, piece.event.label)
+      expect (flag[1].fill, flag[2].fill) == colors[piece.event.kind]
+    }
+  }
+
+  expect Set.of(colors.values().flat_map(((pale, main)) => [pale, main])).size == 2 * colors.size
+}
+
+test "each kind has its own colour, on its tongues, its flags and every key" (steps: List<Step>) {
+  expect_coloured_by_kind(sheets_of(log_of(steps.first_items(8))))
+}
+
+test "a kind keeps its colour on a sheet that lacks the earlier kinds" {
+  january = List.filled_by(14, at => Event { date: day("2026-01-01"), kind: "k{at}" })
+  march = [13, 2, 13].map(at => Event { date: day("2026-03-01"), kind: "k{at}" })
+  expect_coloured_by_kind(sheets_of(january + march))
+}
+
+test "a tongue of one spoonful has the area of the key's square, which is 12 mm each way" {
+  log = [Event { date: day("2026-01-01"), size: 1250.5 }]
+  shapes = shapes_of(draw(sheets_of(log, spoon: 1250.5)[0]))
+  caption = shapes.find_where(shape => shape.words == "one spoonful") else panic("there's a key")
+  expect shapes[caption + 1].words == "= 1,250.5"
+
+  square = shapes[caption - 1]
+  corners = square.corners()
+  expect (corners[2].x - corners[0].x, corners[0].height - corners[2].height) == (4000, 4000)
+  expect outline_of(shapes, 0).area() == square.area()
+  expect shapes[0].get("width") == "420mm" and shapes[0].get("viewBox") == "0 0 1400 990"
+}
+
 test "a tongue that crosses a join has the same outline in both files" {
   sheets = sheets_of(log_of([]) + [Event { date: day("2026-01-30"), size: 100 }], 2)
   leaving = outline_of(shapes_of(draw(sheets[0])), 1).corners()
