@@ -1,4 +1,5 @@
 // These tests measure the SVG files themselves, as a person with a ruler would.
+import time
 import ./events { Event }
 import ./helpers { Step, day, events_after, log_of, sheets_of }
 import ./ruler { Point, Shape, shapes_of }
@@ -124,6 +125,59 @@ test "a tongue of one spoonful has the area of the key's square, which is 12 mm 
   expect (corners[2].x - corners[0].x, corners[0].height - corners[2].height) == (4000, 4000)
   expect outline_of(shapes, 0).area() == square.area()
   expect shapes[0].get("width") == "420mm" and shapes[0].get("viewBox") == "0 0 1400 990"
+}
+
+// Where each day begins on the tape measure, and what's written there.
+fn days_on_tape(shapes: [Shape]) -> List<(Int, Text)> {
+  tape = shapes.find_where(shape => shape.fill == "#ffd95a" and shape.get("d").ends_with("z"))
+    else panic("there's a tape")
+  ticks = shapes[tape + 1].corners().map(point => point.x)
+  numbers = shapes[tape + 3..].split_where(shape => shape.tag != "text")[0]
+  numbers.map(number => {
+    x = number.point(number.number("x"), 0.0).x
+    (ticks.last_where(tick => tick <= x) else 0, copy number.words)
+  })
+}
+
+fn expect_starts_at_dates(sheet: Sheet) {
+  shapes = shapes_of(draw(sheet))
+  days = days_on_tape(shapes)
+  day_width = (days[days.size - 1].0 - days[0].0) / (days.size - 1)
+  for piece in sheet.poured {
+    (midnight, written) = days[time.days_between(sheet.period.first, piece.event.date)]
+    expect written.cut(' ').0 == "{piece.event.date.day}"
+
+    // The tick and the tongue are each rounded down to a whole unit.
+    start = outline_of(shapes, piece.number).corners().map(point => point.x).min() else 0
+    expect (start - midnight - day_width * piece.event.minute / 1440).abs() <= 105
+  }
+}
+
+test "a tongue starts above its day and time on the tape measure" (steps: List<Step>) {
+  for sheet in sheets_of(log_of(steps.first_items(8))) { expect_starts_at_dates(sheet) }
+}
+
+test "a tongue starts above its time on a first sheet of two months" {
+  last = Event { date: day("2026-02-28"), minute: each(0, 720, 1439) }
+  expect_starts_at_dates(sheets_of([Event { date: day("2026-01-16"), minute: 900 }, last])[0])
+}
+
+test "on the paper, a flag's toothpick stands in its own tongue" (steps: List<Step>) {
+  for sheet in sheets_of(log_of(steps.first_items(8))) {
+    shapes = shapes_of(draw(sheet))
+    expect shapes.count(shape => shape.tag == "title") == sheet.poured.size
+    for piece in sheet.poured.filter(piece => not piece.event.label.is_empty()) {
+      [foot, tip] = shapes[ruler.find(shapes, "pick-{piece.number}")].corners()[..]
+        else panic("a toothpick is one line")
+
+      // A foot is rounded up to a whole unit.
+      tongue = outline_of(shapes, piece.number).spans()[foot.x / 100]
+      expect tongue.low <= foot.height < tongue.high + 100
+
+      hoist = flag_shapes(shapes, piece.event.label)[1].corners()[0]
+      expect hoist.x == foot.x and foot.height < hoist.height <= tip.height
+    }
+  }
 }
 
 test "a tongue that crosses a join has the same outline in both files" {
