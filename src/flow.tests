@@ -1,4 +1,4 @@
-import ./helpers { Step, day, events_after, log_of, sheets_of }
+import ./helpers { Diary, Step, day, log_of, sheets_of }
 
 // The top and bottom of each tongue that has any thickness at a column, from the floor up.
 fn layers_at(sheet: Sheet, column: Int) -> List<(Int, Int, Int)> {
@@ -13,8 +13,8 @@ fn layers_at(sheet: Sheet, column: Int) -> List<(Int, Int, Int)> {
   layers
 }
 
-test "neighbouring sheets join, tongue for tongue" (steps: List<Step>) {
-  sheets = sheets_of(log_of(steps))
+test "neighbouring sheets join, tongue for tongue" (diary: Diary) {
+  sheets = diary.sheets()
   for at in 1..sheets.size {
     expect sheets[at - 1].surface[paper.width] == sheets[at].surface[0]
     expect layers_at(sheets[at - 1], paper.width) == layers_at(sheets[at], 0)
@@ -22,10 +22,10 @@ test "neighbouring sheets join, tongue for tongue" (steps: List<Step>) {
 }
 
 test "a sheet's tongues fill it from the plain foam to the surface" (
-  steps: List<Step>,
+  diary: Diary,
   column: paper.Column,
 ) {
-  for sheet in sheets_of(log_of(steps)) {
+  for sheet in diary.sheets() {
     var level = if sheet.index == 0 { scallops.spill()[column] } else { scallops.dribble()[column] }
     for (_, bottom, top) in layers_at(sheet, column) {
       expect bottom == level
@@ -36,22 +36,18 @@ test "a sheet's tongues fill it from the plain foam to the surface" (
   }
 }
 
-test "every event is poured once, on its own month's sheet" (steps: List<Step>) {
-  log = log_of(steps)
-  sheets = sheets_of(log)
-  expect sheets.flat_map(sheet => sheet.poured.map(piece => piece.event)) == log
+test "every event is poured once, on its own month's sheet" (diary: Diary) {
+  sheets = diary.sheets()
+  expect sheets.flat_map(sheet => sheet.poured.map(piece => piece.event)) == diary.log()
   for sheet in sheets {
-    for piece in sheet.poured {
-      expect (piece.event.date.year - 2026) * 12 + piece.event.date.month - 1 == sheet.index
-    }
+    for piece in sheet.poured { expect diary.sheet_of(piece.event.date) == sheet.index }
   }
 }
 
-test "later events leave the finished sheets alone" (steps: List<Step>, later: List<Step>) {
-  log = log_of(steps)
-  before = sheets_of(log)
-  next_month = before[before.size - 1].period.last.plus_days(1) else panic("too far ahead")
-  expect sheets_of(log + events_after(next_month, later))[..before.size] == before
+test "later events leave the finished sheets alone" (diary: Diary, later: List<Step>) {
+  before = diary.sheets()
+  log = diary.log() + diary.events_after_sheet(before.size - 1, later)
+  expect sheets_of(log, spoon: diary.spoon.size)[..before.size] == before
 }
 
 test "after the last event the dribble carries on" {

@@ -22,7 +22,7 @@ pub type Kind = ash | lava | steam
 pub fn events_after(start: time.Date, steps: [Step]) -> List<Event> {
   var log = List<Event>(), date = start
   for number, step in steps {
-    date = date.plus_days(step.gap.days) else panic("too far ahead")
+    date = date.plus_days(step.gap.days) else break  // The calendar has ended.
     size = Amount.units(Int(step.size) * 1_000_000)
     log.push(Event { date, minute: step.minute, kind: step.kind.name, size, label: "#{number}" })
   }
@@ -30,7 +30,7 @@ pub fn events_after(start: time.Date, steps: [Step]) -> List<Event> {
   log.sorted_by(event => (event.date, event.minute))
 }
 
-// A generated log always has this first event, so that it has a start and a scale.
+// These logs all have the same first event, so that a test knows their start and their scale.
 pub fn log_of(steps: [Step]) -> List<Event> {
   start = day("2026-01-09")
   opening: List<Event> = [Event { date: start, size: 100 }]
@@ -42,4 +42,34 @@ pub fn sheets_of(log: [Event], count: Size? = none, spoon: Spoon? = none) -> Lis
   var sheets = List<Sheet>()
   eruption.each_sheet(count else eruption.sheet_count(), sheet => sheets.push(sheet))
   sheets
+}
+
+// A log that starts on any day, and the spoon that its owner chose, if any.
+pub data Diary { start: time.Date, first: Step, steps: List<Step>, spoon: SpoonChoice }
+
+pub table SpoonChoice | size: Spoon? {
+  automatic           | none
+  small               | 2.5
+  large               | 400
+}
+
+pub fn Diary.log(self, most_steps: Size = 1000) -> List<Event> {
+  events_after(@start, [Step { ..@first, gap: :same_day }] + @steps.first_items(most_steps))
+}
+
+pub fn Diary.sheets(self, most_steps: Size = 1000) -> List<Sheet> {
+  sheets_of(@log(most_steps), spoon: @spoon.size)
+}
+
+// The index of a date's sheet, worked out from NOTES.md.
+pub fn Diary.sheet_of(self, date: time.Date) -> Int {
+  months = (date.year - @start.year) * 12 + date.month - @start.month
+  if @start.day > 15 { max(months - 1, 0) } else { months }
+}
+
+// Events from the first day after a sheet. There are none after the calendar's last sheet.
+pub fn Diary.events_after_sheet(self, sheet: Int, steps: [Step]) -> List<Event> {
+  months = sheet + if @start.day > 15 { 2 } else { 1 }
+  next = @start.with_day(1).plus_months(months) else return []
+  events_after(next, steps)
 }

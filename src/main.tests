@@ -1,5 +1,6 @@
 // These tests run the real main on a simulated machine.
 import server/scenarios { CommandResult, read_file, run_command, write_file }
+import ./helpers { Diary, Step }
 
 const books = "2026-01-03,novel,320,Emma\n2026-01-28,comic,90,Maus\n2026-02-10,novel,200,Kim\n"
 
@@ -28,6 +29,78 @@ test "a later run leaves finished sheets alone, and says what to print" with sce
 
       """
     expect read_file("posters/sheet-001.svg") == january
+  })
+}
+
+// The ways in which a log may be kept.
+data Layout { separator: Separator, has_header: Bool, is_newest_first: Bool, line_end: LineEnd }
+
+table Separator | text: Str {
+  comma         | ","
+  semicolon     | ";"
+  tab           | "\t"
+}
+
+table LineEnd | text: Str {
+  unix        | "\n"
+  windows     | "\r\n"
+  old_mac     | "\r"
+}
+
+fn Layout.csv(self, log: [Event]) -> Text {
+  var rows = log.map(event => [
+    "{event.date} {(event.minute / 60).zero_pad(2)}:{(event.minute % 60).zero_pad(2)}",
+    "{event.kind}",
+    "{event.size}",
+    "{event.label}",
+  ])
+  if @is_newest_first { rows.reverse() }
+  if @has_header { rows.insert(0, ["date", "kind", "size", "label"]) }
+  rows.map(row => row.join(@separator.text) + @line_end.text).join("")
+}
+
+fn saved_sheet(index: Int) -> Text {
+  read_file("posters/sheet-{(index + 1).zero_pad(3)}.svg") else panic("that sheet wasn't saved")
+}
+
+fn expect_finished_sheets_kept(diary: Diary, later: [Step], layout: Layout) {
+  command = if diary.spoon.size is some(spoon) { "log.csv --spoon {spoon}" } else { "log.csv" }
+  log = diary.log(4)
+  finished = diary.sheet_of(log[log.size - 1].date) + 1
+  write_file("log.csv", layout.csv(log))
+  expect run_command(command).stdout.count("(new)") == finished
+  before = List.filled_by(finished, index => saved_sheet(index))
+
+  longer = log + diary.events_after_sheet(finished - 1, later)
+  write_file("log.csv", layout.csv(longer))
+  result = run_command(command)
+  expect result.exit_code == 0 and result.stdout.count("(unchanged)") == finished
+  after = List.filled_by(diary.sheet_of(longer[longer.size - 1].date) + 1, at => saved_sheet(at))
+  expect after[..finished] == before
+  expect after.sum(svg => svg.count("<title>")) == longer.size
+}
+
+test "later rows leave the saved sheets alone, however the log is kept" (
+  diary: Diary,
+  later: List<Step>,
+  layout: Layout,
+) with scenarios {
+  with_tool(() => expect_finished_sheets_kept(diary, later.first_items(3), layout))
+}
+
+test "a first sheet of two months is finished when the second is over" with scenarios {
+  with_tool(() => {
+    spoon = each("", "--spoon 20")
+    _ = run_command("- {spoon}", input: "2025-12-16,a,100\n")
+    both_months = "2025-12-16,a,100\n2026-01-31 23:59,b,300\n"
+    expect run_command("- {spoon}", input: both_months).stdout
+      == "posters/sheet-001.svg: December to January 2026, 2 events (redrawn)\n"
+
+    expect run_command("- {spoon}", input: "2026-02-01,c,900\n{both_months}").stdout == """
+      posters/sheet-001.svg: December to January 2026, 2 events (unchanged)
+      posters/sheet-002.svg: February 2026, 1 event (new)
+
+      """
   })
 }
 

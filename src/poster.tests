@@ -1,7 +1,7 @@
 // These tests measure the SVG files themselves, as a person with a ruler would.
 import time
 import ./events { Event }
-import ./helpers { Step, day, events_after, log_of, sheets_of }
+import ./helpers { Diary, Step, day, log_of, sheets_of }
 import ./ruler { Point, Shape, shapes_of }
 
 // The pale outline of a tongue, then its coloured body, and then its dots.
@@ -13,9 +13,9 @@ fn tongue_shapes(shapes: [Shape], number: Int) -> List<Shape> {
 
 fn outline_of(shapes: [Shape], number: Int) -> Shape { tongue_shapes(shapes, number)[0] }
 
-test "each tongue on the paper has its event's area, and is below the top" (steps: List<Step>) {
-  sheets = sheets_of(log_of(steps.first_items(12)))
-  spoon = F64(sheets[0].spoon.units)
+test "each tongue on the paper has its event's area, and is below the top" (diary: Diary) {
+  sheets = diary.sheets(12)
+  spoon = F64((diary.spoon.size else sheets[0].spoon).units)
   for sheet in sheets {
     shapes = shapes_of(draw(sheet))
     top = shapes[0].point(0.0, ruler.numbers_in(shapes[0].get("viewBox"))[1]).height
@@ -28,8 +28,8 @@ test "each tongue on the paper has its event's area, and is below the top" (step
   }
 }
 
-test "a tongue's colour fills most of its outline, and nothing strays outside" (steps: List<Step>) {
-  for sheet in sheets_of(log_of(steps.first_items(6))) {
+test "a tongue's colour fills most of its outline, and nothing strays outside" (diary: Diary) {
+  for sheet in diary.sheets(6) {
     shapes = shapes_of(draw(sheet))
     for piece in sheet.carried + sheet.poured {
       parts = tongue_shapes(shapes, piece.number)
@@ -52,8 +52,8 @@ test "a tongue's colour fills most of its outline, and nothing strays outside" (
   }
 }
 
-test "on the paper, the tongues lie on the plain foam with no gap or overlap" (steps: List<Step>) {
-  for sheet in sheets_of(log_of(steps.first_items(6))) {
+test "on the paper, the tongues lie on the plain foam with no gap or overlap" (diary: Diary) {
+  for sheet in diary.sheets(6) {
     shapes = shapes_of(draw(sheet))
     var foam_top = shapes[ruler.find(shapes, "plain")].spans()
     for outline in shapes.filter(shape => shape.get("id").starts_with("tongue-")) {
@@ -104,8 +104,8 @@ fn expect_coloured_by_kind(sheets: [Sheet]) {
   expect Set.of(colors.values().flat_map(((pale, main)) => [pale, main])).size == 2 * colors.size
 }
 
-test "each kind has its own colour, on its tongues, its flags and every key" (steps: List<Step>) {
-  expect_coloured_by_kind(sheets_of(log_of(steps.first_items(8))))
+test "each kind has its own colour, on its tongues, its flags and every key" (diary: Diary) {
+  expect_coloured_by_kind(diary.sheets(8))
 }
 
 test "a kind keeps its colour on a sheet that lacks the earlier kinds" {
@@ -142,6 +142,8 @@ fn days_on_tape(shapes: [Shape]) -> List<(Int, Text)> {
 fn expect_starts_at_dates(sheet: Sheet) {
   shapes = shapes_of(draw(sheet))
   days = days_on_tape(shapes)
+  if days.size == 1 { return }  // The calendar's last sheet can be too short to measure.
+
   day_width = (days[days.size - 1].0 - days[0].0) / (days.size - 1)
   for piece in sheet.poured {
     (midnight, written) = days[time.days_between(sheet.period.first, piece.event.date)]
@@ -153,8 +155,8 @@ fn expect_starts_at_dates(sheet: Sheet) {
   }
 }
 
-test "a tongue starts above its day and time on the tape measure" (steps: List<Step>) {
-  for sheet in sheets_of(log_of(steps.first_items(8))) { expect_starts_at_dates(sheet) }
+test "a tongue starts above its day and time on the tape measure" (diary: Diary) {
+  for sheet in diary.sheets(8) { expect_starts_at_dates(sheet) }
 }
 
 test "a tongue starts above its time on a first sheet of two months" {
@@ -162,11 +164,11 @@ test "a tongue starts above its time on a first sheet of two months" {
   expect_starts_at_dates(sheets_of([Event { date: day("2026-01-16"), minute: 900 }, last])[0])
 }
 
-test "on the paper, a flag's toothpick stands in its own tongue" (steps: List<Step>) {
-  for sheet in sheets_of(log_of(steps.first_items(8))) {
+test "on the paper, a flag's toothpick stands in its own tongue" (diary: Diary) {
+  for sheet in diary.sheets(8) {
     shapes = shapes_of(draw(sheet))
     expect shapes.count(shape => shape.tag == "title") == sheet.poured.size
-    for piece in sheet.poured.filter(piece => not piece.event.label.is_empty()) {
+    for piece in sheet.poured {
       [foot, tip] = shapes[ruler.find(shapes, "pick-{piece.number}")].corners()[..]
         else panic("a toothpick is one line")
 
@@ -188,11 +190,10 @@ test "a tongue that crosses a join has the same outline in both files" {
     == leaving.map(point => Point { ..point, x: point.x - 140_000 })
 }
 
-test "later events don't change a byte of a finished sheet" (steps: List<Step>, later: List<Step>) {
-  log = log_of(steps.first_items(6))
-  before = sheets_of(log)
-  next_month = before[before.size - 1].period.last.plus_days(1) else panic("too far ahead")
-  after = sheets_of(log + events_after(next_month, later), before.size + 1)
+test "later events don't change a byte of a finished sheet" (diary: Diary, later: List<Step>) {
+  before = diary.sheets(6)
+  log = diary.log(6) + diary.events_after_sheet(before.size - 1, later)
+  after = sheets_of(log, spoon: diary.spoon.size)
   for at, sheet in before { expect draw(after[at]) == draw(sheet) }
 }
 
