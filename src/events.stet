@@ -34,9 +34,10 @@ data Columns { date: Size, kind: Size?, size: Size?, label: Size?, count: Size }
 const default_columns = Columns { date: 0, kind: 1, size: 2, label: 3, count: 4 }
 const column_names: List<Text> = ["date", "kind", "size", "label"]
 
-pub fn parse(text: Str) -> EventLog {
+pub fn parse(written: Str) -> EventLog {
+  text = with_plain_line_ends(written)
   separator = separator_of(text)
-  leniency = csv.Leniency { quotes: :allow_bare, trim_around_quotes: true, allow_lone_cr: true }
+  leniency = csv.Leniency { quotes: :allow_bare, trim_around_quotes: true }
   strict = csv.repair(text, separator, leniency)
   var reader = csv.reader(strict, separator), log = EventLog { events: [] }
   var header: Columns? = none
@@ -65,6 +66,11 @@ pub fn parse(text: Str) -> EventLog {
   log
 }
 
+// Any CR ends a line. Reading one as a space would turn the next row into part of a label.
+fn with_plain_line_ends(text: Str) -> Text {
+  text.replace("\r\r\n", "\n").replace("\r\n", "\n").replace("\r", "\n")
+}
+
 // Only the first separator counts, so that rows added later can't change how earlier ones are read.
 fn separator_of(text: Str) -> csv.Separator {
   first_row = text.trim_start().cut('\n').0
@@ -75,7 +81,12 @@ fn separator_of(text: Str) -> csv.Separator {
   }
 }
 
+// A row that starts with a date is an event, even if its kind or label is the word "date".
 fn columns_named(names: [Text]) -> Columns? {
+  if names[0].bytes.slice(0, 10) is some(start) and time.Date.parse(start) is not none {
+    return none
+  }
+
   Columns {
     date: try names.find("date"),
     kind: names.find("kind"),
@@ -122,8 +133,19 @@ fn parse_date(cell: Str) -> (time.Date, MinuteOfDay)? {
 
   zoned = rest[1..]
   zone_at = zoned.find_where(byte => byte is 'Z' | '+' | '-') else zoned.size
+  if not is_zone(zoned[zone_at..]) { return none }
+
   clock = try time.TimeOfDay.parse(zoned[..zone_at].trim())
   (date, clock.hour * 60 + clock.minute)
+}
+
+const offset_characters = ascii_set("Z+-:0123456789")
+
+// An offset, which may have a name after it, as in +0000 UTC or +01:00[Europe/Paris]. Anything else
+// may be the rest of a row that has the wrong separator.
+fn is_zone(text: [u8]) -> Bool {
+  name = text[text.skip(0, offset_characters)..].trim()
+  name.all(byte => byte is 'A'..='Z') or (name.starts_with("[") and name.ends_with("]"))
 }
 
 fn parse_size(cell: Str) -> EventSize? {

@@ -28,9 +28,28 @@ test "tabs separate cells too" {
 }
 
 test "a time is taken as it's written, whatever its zone" {
-  zone = each("", "Z", "+11:00", " -0800")
+  zone = each("", "Z", "+11:00", " -0800", "+05", " +0000 UTC", "+01:00[Europe/Paris]")
   expect parse("2026-03-31T23:59:59.5{zone}").events
     == [Event { date: day("2026-03-31"), minute: 1439 }]
+}
+
+test "cells after a time zone aren't mistaken for part of it" {
+  row = "2026-03-14T09:30{each("Z", "+01:00")};novel;320".replace(";", each(";", "\t", " "))
+  expect parse("2026-03-01\n{row}") fails BadRow { line: 2, problem: :bad_date }
+}
+
+test "a first event whose kind or label is the word date isn't a header" {
+  expect parse("2026-03-14,date\n2026-03-15,film").events.map(event => event.kind)
+    == ["date", "film"]
+  expect parse("2026-03-14,film,1,Date\n2026-03-15,film,1,2001-01-01").events.map(e => e.label)
+    == ["Date", "2001-01-01"]
+}
+
+test "no row is lost in a log with mixed line ends" {
+  ends = ["\n", "\r\n", "\r", "\r\r\n"]
+  text = "2026-03-01,a,1,A{each(ends)}2026-03-02,b,1,B{each(ends)}2026-03-03,c,1,C"
+  expect parse(text).events.map(event => event.label) == ["A", "B", "C"]
+  expect parse("{text}{each(ends)}soon") fails BadRow { line: 4, problem: :bad_date }
 }
 
 test "events are sorted by time, and ties keep their order" {
