@@ -9,14 +9,16 @@ const spoon_area = spoon_side * spoon_side * foam.per_unit
 // The size of event that counts as one spoonful.
 pub type Spoon = Amount where it > 0, "must be more than 0"
 
+// The area is in proportion to the size, to the nearest cell. A spoonful has 160,000 cells, which
+// is a square of 12 mm.
+pub spec fn is_true_area(area: Int, size: EventSize, spoon: Spoon) -> Bool {
+  2 * (area * spoon.units - size.units * 160_000).abs() <= spoon.units
+}
+
 // Returns none if the area is too large to work with.
 pub fn area_of(size: EventSize, spoon: Spoon) -> Area? {
-  // The area is in proportion to the size, to the nearest cell.
-  claim if result is some(area) {
-    2 * (area * spoon.units - size.units * spoon_area).abs() <= spoon.units
-  }
-
-  claim if size.units <= 6_000_000 * spoon.units { result is not none }
+  claim if result is some(area) { is_true_area(area, size, spoon) }
+  claim if size.units <= 6_250_000 * spoon.units { result is not none }
 
   Area.of(try size.units.mul_div(spoon_area, spoon.units, :half_up))
 }

@@ -6,7 +6,7 @@ import ./paper { Column }
 // Time starts in the crater, and stops short of each sheet's edge, so that even a month's last
 // event has enough foam on its own sheet to hold a flag.
 const first_column = paper.crater - 20
-const last_column = paper.width - 24
+pub const last_column = paper.width - 24
 
 // The sheets of a log whose first event is on `start`. They're indexed from 0.
 pub data Timeline { start: time.Date }
@@ -23,6 +23,10 @@ fn Timeline.first_month(self) -> time.YearMonth {
 }
 
 pub fn Timeline.sheet_of(self, date: time.Date) -> Size {
+  // A sheet is a calendar month, but a log that starts after the 15th has two on its first.
+  spec months = (date.year - @start.year) * 12 + date.month - @start.month
+  claim result == max(if @start.day > 15 { months - 1 } else { months }, 0)
+
   max(@first_month().months_until(date.year_month()), 0)
 }
 
@@ -36,10 +40,35 @@ pub fn Timeline.period(self, sheet: Size) -> Period? {
   Period { first: month.first_day(), last: month.last_day(), left: 0 }
 }
 
+pub fn Period.has(self, date: time.Date) -> Bool {
+  @first.day_number() <= date.day_number() <= @last.day_number()
+}
+
+// Each date from the log's start is in the period of its own sheet, and of no other.
+pub proof fn one_sheet_has_each_date(timeline: Timeline, date: time.Date, sheet: Size) {
+  require timeline.start.day_number() <= date.day_number()
+  claim timeline.period(timeline.sheet_of(date)) is not none
+  claim if timeline.period(sheet) is some(period) {
+    period.has(date) == (timeline.sheet_of(date) == sheet)
+  }
+
+  if timeline.period(sheet) is some(period) {
+    time.epoch_day_is_monotonic(date, timeline.start)
+    time.epoch_day_is_monotonic(date, period.first)
+    time.epoch_day_is_monotonic(period.last, date)
+  }
+}
+
 pub fn Period.days(self) -> Int { time.days_between(@first, @last) + 1 }
 
 pub fn Period.column(self, date: time.Date, minute: MinuteOfDay = 0) -> Column {
-  require @first.day_number() <= date.day_number() <= @last.day_number()
+  require @has(date)
+  claim @left <= result < last_column
+
+  // Time is spread evenly across the sheet, to the minute, and rounded down to a column.
+  spec minutes = (date.day_number() - @first.day_number()) * 1440 + minute
+  spec all_minutes = (@last.day_number() + 1 - @first.day_number()) * 1440
+  claim 0 <= minutes * (last_column - @left) - (result - @left) * all_minutes < all_minutes
 
   elapsed = time.days_between(@first, date) * 1440 + minute
   @left + elapsed * (last_column - @left) / (@days() * 1440)
