@@ -20,6 +20,53 @@ pub data Sheet {
   surface: List<Int>,    // The top of the foam at each column, including both edges.
 }
 
+// The sheet's own tongues are those of these events, in order.
+pub spec fn Sheet.shows(self, events: [Event]) -> Bool {
+  @poured.size == events.size
+    and every at, piece in @poured { piece.event == events[at] and piece.is_true(@period, @spoon) }
+}
+
+// The tongue has its event's area, and starts at its date and time.
+pub spec fn Piece.is_true(self, period: Period, spoon: Spoon) -> Bool {
+  scale.is_true_area(@tongue.thickness.sum(), @event.size, spoon)
+    and period.has(@event.date)
+    and @tongue.start == period.column(@event.date, @event.minute)
+}
+
+// No tongue overlaps another, or rises above the surface.
+pub spec fn is_stacked(pieces: [Piece], surface: [Int]) -> Bool {
+  are_apart(pieces) and every piece in pieces { piece.tongue.is_under(surface) }
+}
+
+pub spec fn are_apart(pieces: [Piece]) -> Bool {
+  every upper in 0..pieces.size {
+    every lower in 0..upper { pieces[lower].tongue.is_beneath(pieces[upper].tongue) }
+  }
+}
+
+// Each tongue that runs over the edge is carried, and nothing is carried that wasn't poured.
+pub spec fn carries(poured: [Piece], carried: [Piece]) -> Bool {
+  is_none_lost = every piece in poured {
+    piece.tongue.nose() < paper.width or any rest in carried { rest.continues(piece) }
+  }
+
+  is_none_made_up = every rest in carried {
+    any piece in poured { rest.continues(piece) }
+  }
+
+  is_none_lost and is_none_made_up
+}
+
+// It's the same piece, a sheet's width further left.
+pub spec fn Piece.continues(self, piece: Piece) -> Bool {
+  @event == piece.event
+    and @number == piece.number
+    and @kind_number == piece.kind_number
+    and @tongue.start == piece.tongue.start - paper.width
+    and @tongue.base == piece.tongue.base
+    and @tongue.thickness == piece.tongue.thickness
+}
+
 pub type Refusal = no_events | too_large(Event) | past_calendar
 
 pub type Eruption { timeline: Timeline, pub readonly spoon: Spoon, events: List<Event> }
@@ -95,6 +142,10 @@ type Flow {
   kinds: Map<Text, Size> = Map(),
   event_count: Size = 0,
 }
+  claim is_stacked(@carried, @heap.levels)
+
+  // A tongue is never on three sheets.
+  claim every piece in @carried { piece.tongue.nose() < paper.width }
 
 fn Flow.new() -> Flow {
   dribble = scallops.dribble()
@@ -103,8 +154,26 @@ fn Flow.new() -> Flow {
 
 // Pours one sheet's events, and moves on to the next sheet.
 fn Flow.fill_sheet(edit self, index: Size, period: Period, spoon: Spoon, events: [Event]) -> Sheet {
+  claim result.index == index and result.period == period and result.spoon == spoon
+  claim result.shows(events)
+  claim is_stacked(result.carried + result.poured, result.surface)
+  claim result.surface.size == paper.width + 1
+  claim every level in result.surface { level >= foam.thinnest }
+
+  // The sheet begins as the one before ended, and ends as the next will begin.
+  claim result.carried == old @carried and result.surface[0] == (old @heap.levels)[0]
+  claim carries(result.poured, @carried) and result.surface[paper.width] == @heap.levels[0]
+
   var poured = List<Piece>()
-  for event in events {
+  for at, event in events {
+    invariant poured.size == at and every done, piece in poured {
+      piece.event == events[done] and piece.is_true(period, spoon)
+    }
+
+    invariant every piece in poured { piece.tongue.nose() < 2 * paper.width }
+    invariant is_stacked(@carried + poured, @heap.levels)
+    invariant @heap.levels[0] == (old @heap.levels)[0]
+
     // Each tongue has a stream of its own, so its scallops don't depend on any other event.
     var rng = random.stream(0, @event_count)
     area = scale.area_of(event.size, spoon) else panic("an eruption has no event that's too large")
@@ -126,6 +195,9 @@ const shadow_reach = 8
 
 // The pieces that the next sheet has to show, measured from its own left edge.
 fn running_over(pieces: [Piece]) -> List<Piece> {
+  claim carries(pieces, result)
+  claim if are_apart(pieces) { are_apart(result) }
+
   pieces
     .filter(piece => piece.tongue.end() > paper.width - shadow_reach)
     .map(piece => Piece { ..piece, tongue: piece.tongue.on_next_sheet() })

@@ -28,6 +28,27 @@ pub fn Tongue.end(self) -> Int { @start + @thickness.size - 1 }
 
 pub fn Tongue.thickness_at(self, column: Int) -> Int { @thickness.get(column - @start) else 0 }
 
+// The column of the right-hand tip.
+pub spec fn Tongue.nose(self) -> Int { @start + @thickness.size - 1 }
+
+pub spec fn Tongue.top_at(self, column: Int) -> Int {
+  (@base.get(column - @start) else 0) + (@thickness.get(column - @start) else 0)
+}
+
+// No part of the tongue is above these heights.
+pub spec fn Tongue.is_under(self, levels: [Int]) -> Bool {
+  every column in 0..levels.size {
+    if @start <= column <= @nose() { @top_at(column) <= levels[column] }
+  }
+}
+
+// Wherever the two share a column, the upper tongue begins no lower than the top of this one.
+pub spec fn Tongue.is_beneath(self, upper: Tongue) -> Bool {
+  every column in max(@start, upper.start)..=min(@nose(), upper.nose()) {
+    @top_at(column) <= upper.base[column - upper.start]
+  }
+}
+
 // The same tongue, measured from the next sheet's left edge.
 pub fn Tongue.on_next_sheet(take self) -> Tongue {
   claim result.start == old @start - paper.width
@@ -50,6 +71,7 @@ pub fn Heap.new(first: Bed, later: Bed) -> Heap { Heap { levels: first + later +
 
 pub fn Heap.pour(edit self, start: Column, area: Area, outline: Outline) -> Tongue {
   claim result.start == start and result.thickness.sum() == area
+  claim result.nose() <= start + paper.width
 
   // The tongue rests on the heap and becomes its new surface, so there's no gap and no overlap.
   claim result.base == (old @levels)[start..start + result.base.size]
