@@ -19,6 +19,14 @@ pub type MinuteOfDay = Int where 0 <= it < 1440
 // The events are in order of time, and those at the same time keep the order of their rows.
 pub data EventLog { events: List<Event>, ignored_columns: List<Text> = [] }
 
+pub spec fn is_in_order(events: [Event]) -> Bool {
+  every later in 0..events.size {
+    every earlier in 0..later { minutes_of(events[earlier]) <= minutes_of(events[later]) }
+  }
+}
+
+pub spec fn minutes_of(event: Event) -> Int { event.date.day_number() * 1440 + event.minute }
+
 pub data BadRow { line: Int, problem: Problem }
 
 pub table Problem | message: Str {
@@ -35,6 +43,8 @@ const default_columns = Columns { date: 0, kind: 1, size: 2, label: 3, count: 4 
 const column_names: List<Text> = ["date", "kind", "size", "label"]
 
 pub fn parse(written: Str) -> EventLog {
+  claim if succeeds { is_in_order(result.events) }
+
   text = with_plain_line_ends(written)
   separator = separator_of(text)
   leniency = csv.Leniency { quotes: :allow_bare, trim_around_quotes: true }

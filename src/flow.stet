@@ -1,12 +1,14 @@
 // Pours a log's events onto one sheet after another. A sheet is made from its own events and
 // what the sheet before passed on, which is why later events can't change it.
+part promises
+
 import random
-import ./events { Event }
+import ./events { Event, is_in_order }
 import ./foam { Bed, Heap, Tongue }
 import ./paper
 import ./scale { Spoon }
 import ./scallops
-import ./timeline { Period, Timeline }
+import ./timeline { Period, Timeline, sheets_run_forward }
 
 // An event with its tongue. Events are numbered in order of time, and kinds as they first appear.
 pub data Piece { event: Event, number: Size, kind_number: Size, tongue: Tongue }
@@ -70,9 +72,17 @@ pub spec fn Piece.continues(self, piece: Piece) -> Bool {
 pub type Refusal = no_events | too_large(Event) | past_calendar
 
 pub type Eruption { timeline: Timeline, pub readonly spoon: Spoon, events: List<Event> }
+  claim @events.size > 0 and is_in_order(@events)
 
-// The events have to be in order of time. With no spoon given, the first sheet's events choose one.
+// With no spoon given, the first sheet's events choose one.
 pub fn Eruption.new(events: [Event], chosen_spoon: Spoon? = none) -> Eruption {
+  proved require is_in_order(events)
+  claim if succeeds {
+    result.events == events and result.timeline.start == events[0].date
+  }
+
+  claim if succeeds and chosen_spoon is some(spoon) { result.spoon == spoon }
+
   first = events.first() else fail Refusal.no_events
   timeline = Timeline { start: first.date }
   spoon = chosen_spoon else fitting_spoon(events_on(events, timeline, 0), timeline)
@@ -80,6 +90,8 @@ pub fn Eruption.new(events: [Event], chosen_spoon: Spoon? = none) -> Eruption {
 }
 
 fn poured_with(events: [Event], timeline: Timeline, spoon: Spoon) -> Eruption {
+  proved require events.size > 0 and is_in_order(events)
+
   for event in events {
     if scale.area_of(event.size, spoon) is none { fail Refusal.too_large(event) }
   }
@@ -88,8 +100,13 @@ fn poured_with(events: [Event], timeline: Timeline, spoon: Spoon) -> Eruption {
 }
 
 fn events_on(events: [Event], timeline: Timeline, index: Size) -> [Event] {
+  proved require is_in_order(events)
+  claim result == dated_on(events, timeline, index) and is_in_order(result)
+
+  proof sheets_are_in_order(events, timeline)
   from = events.partition_point(event => timeline.sheet_of(event.date) < index)
   to = events.partition_point(event => timeline.sheet_of(event.date) <= index)
+  proof dated_on_is_a_slice(events, timeline, index, from, to)
   events[from..to]
 }
 
@@ -99,6 +116,8 @@ const highest_first_peak = 560 * foam.per_unit
 // A month's worth of foam would be too tall if it came in a few days, as it does in a log that was
 // only just begun. So this tries larger spoons until it fits.
 fn fitting_spoon(first_events: [Event], timeline: Timeline) -> Spoon {
+  proved require first_events.size > 0 and is_in_order(first_events)
+
   opening = timeline.period(0) else panic("there's always a first sheet")
   var spoon = scale.suitable_spoon(first_events, opening.days())
   while poured_with(first_events, timeline, spoon).rises_above(highest_first_peak) {
@@ -120,19 +139,35 @@ fn Eruption.rises_above(self, height: Int) -> Bool {
 
 // How many sheets it takes to reach the last event.
 pub fn Eruption.sheet_count(self) -> Size {
+  claim every event in @events { @timeline.sheet_of(event.date) < result }
+  claim any event in @events { @timeline.sheet_of(event.date) == result - 1 }
+
+  proof sheets_are_in_order(@events, @timeline)
   last = @events.last() else panic("an eruption has events")
   @timeline.sheet_of(last.date) + 1
 }
 
 pub fn Eruption.each_sheet<E>(self, count: Size, handle: fn(Sheet) fails E) {
+  // It hands over the sheets that promises.stet is about, in order, and leaves none out.
+  claim before hand_over(sheet, _) { @sheet(hand_over.calls.size) == some(sheet) }
+  claim if succeeds { hand_over.calls.size == count }
+  claim succeeds or hand_over failed _ or @timeline.period(max(count - 1, 0)) is none
+
   if count > 0 and @timeline.period(count - 1) is none { fail Refusal.past_calendar }
 
   var flow = Flow.new()
   for index in 0..count {
+    invariant hand_over.calls.size == index
+    invariant identical(if index == 0 { first_flow() } else { @filled(index - 1)?.1 }, some(flow))
+
     period = @timeline.period(index) else panic("the last sheet has a period")
-    handle(flow.fill_sheet(index, period, @spoon, events_on(@events, @timeline, index)))
+    sheet = flow.fill_sheet(index, period, @spoon, events_on(@events, @timeline, index))
+    hand_over(sheet, handle)
   }
 }
+
+// A claim can't name a callback's calls, so they all go through here.
+fn hand_over<E>(sheet: Sheet, handle: fn(Sheet) fails E) { handle(sheet) }
 
 // All that one sheet passes on to the next.
 type Flow {

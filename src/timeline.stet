@@ -30,6 +30,14 @@ pub fn Timeline.sheet_of(self, date: time.Date) -> Size {
   max(@first_month().months_until(date.year_month()), 0)
 }
 
+// A later date is never on an earlier sheet.
+pub proof fn sheets_run_forward(timeline: Timeline, earlier: time.Date, later: time.Date) {
+  require earlier.day_number() <= later.day_number()
+  claim timeline.sheet_of(earlier) <= timeline.sheet_of(later)
+
+  time.epoch_day_is_monotonic(later, earlier)
+}
+
 // Returns none for a sheet after the year 9999.
 pub fn Timeline.period(self, sheet: Size) -> Period? {
   month = try @first_month().plus_months(sheet)
