@@ -3,12 +3,13 @@
 part promises
 
 import random
+import time
 import ./events { Event, is_in_order }
 import ./foam { Bed, Heap, Tongue }
 import ./paper
 import ./scale { Spoon }
 import ./scallops
-import ./timeline { Period, Timeline, sheets_run_forward }
+import ./timeline { Period, Timeline, one_sheet_has_each_date, sheets_run_forward }
 
 // An event with its tongue. Events are numbered in order of time, and kinds as they first appear.
 pub data Piece { event: Event, number: Size, kind_number: Size, tongue: Tongue }
@@ -81,7 +82,18 @@ pub fn Eruption.new(events: [Event], chosen_spoon: Spoon? = none) -> Eruption {
     result.events == events and result.timeline.start == events[0].date
   }
 
-  claim if succeeds and chosen_spoon is some(spoon) { result.spoon == spoon }
+  claim if chosen_spoon is some(spoon) {
+    if succeeds {
+      result.spoon == spoon
+    } else {
+      events.is_empty() or any event in events { event.size.units > 6_250_000 * spoon.units }
+    }
+  }
+
+  // No later event has a say in the scale.
+  claim if succeeds and chosen_spoon is none {
+    result.spoon == fitting_spoon(dated_on(events, result.timeline, 0), result.timeline)
+  }
 
   first = events.first() else fail Refusal.no_events
   timeline = Timeline { start: first.date }

@@ -39,7 +39,8 @@ fn layers(sheet: Sheet, top: Int, title: Str) -> List<Html> {
   ]
 }
 
-pub fn draw(sheet: Sheet, title: Str = "") -> Text {
+// This mustn't read the clock or anything else, or a finished sheet could change.
+pub fn draw(sheet: Sheet, title: Str = "") -> Text uses nothing {
   top = -extra_height(sheet.surface)
   height = paper.height - top
   page: Html = """

@@ -49,6 +49,47 @@ pub proof fn neighbours_join(eruption: Eruption, index: Size) {
   }
 }
 
+// Two logs that agree up to the last day of a sheet give the very same sheet, whatever they have
+// after it. That holds for a chosen spoon, and for one that's left to the program.
+pub proof fn later_events_change_nothing(
+  log: [Event],
+  longer: [Event],
+  spoon: Spoon?,
+  index: Size,
+) {
+  require is_in_order(log), is_in_order(longer)
+  claim if Eruption.new(log, spoon) returns before
+      and Eruption.new(longer, spoon) returns after
+      and before.sheet(index) is some(sheet)
+      and until(log, sheet.period.last) == until(longer, sheet.period.last) {
+    after.sheet(index) == some(sheet)
+  }
+
+  if Eruption.new(log, spoon) returns before
+      and Eruption.new(longer, spoon) returns after
+      and before.sheet(index) is some(sheet)
+      and until(log, sheet.period.last) == until(longer, sheet.period.last) {
+    each_sheet_is_true(before, index)
+    one_sheet_has_each_date(before.timeline, log[0].date, 0)
+    same_start(log, longer, sheet.period.last)
+    prove before.timeline == after.timeline
+    prove every earlier in 0..=index {
+      dated_on(log, before.timeline, earlier) == dated_on(longer, before.timeline, earlier)
+    } by {
+      until_has_the_sheet(log, before.timeline, earlier, index, sheet.period)
+      until_has_the_sheet(longer, before.timeline, earlier, index, sheet.period)
+    }
+
+    prove before.spoon == after.spoon
+    same_sheets(before, after, index)
+  }
+}
+
+// The events up to the end of a day.
+spec fn until(events: [Event], day: time.Date) -> [Event] {
+  events.filter(event => event.date.day_number() <= day.day_number())
+}
+
 // The events whose dates belong to one sheet.
 spec fn dated_on(events: [Event], timeline: Timeline, index: Int) -> [Event] {
   events.filter(event => timeline.sheet_of(event.date) == index)
@@ -96,4 +137,44 @@ proof fn dated_on_is_a_slice(events: [Event], timeline: Timeline, index: Int, fr
   }
 
   claim dated_on(events, timeline, index) == events[from..to]
+}
+
+proof fn same_start(log: [Event], longer: [Event], day: time.Date) {
+  require is_in_order(log), is_in_order(longer), until(log, day) == until(longer, day)
+  require log.size > 0, log[0].date.day_number() <= day.day_number()
+  claim longer.size > 0 and longer[0].date == log[0].date
+}
+
+// Cutting a log off at the end of a sheet leaves it, and those before it, all of their events.
+proof fn until_has_the_sheet(
+  events: [Event],
+  timeline: Timeline,
+  earlier: Size,
+  index: Size,
+  period: Period,
+) {
+  require earlier <= index, timeline.period(index) == some(period)
+  claim dated_on(until(events, period.last), timeline, earlier)
+    == dated_on(events, timeline, earlier)
+
+  if events.last() is some(event) {
+    until_has_the_sheet(events[..events.size - 1], timeline, earlier, index, period)
+    period_ends_its_sheet(timeline, index, period, event.date)
+  }
+}
+
+proof fn period_ends_its_sheet(timeline: Timeline, index: Size, period: Period, date: time.Date) {
+  require timeline.period(index) == some(period)
+  claim (timeline.sheet_of(date) <= index) == (date.day_number() <= period.last.day_number())
+}
+
+proof fn same_sheets(one: Eruption, other: Eruption, index: Size) {
+  require one.timeline == other.timeline, one.spoon == other.spoon
+  require every earlier in 0..=index {
+    dated_on(one.events, one.timeline, earlier) == dated_on(other.events, one.timeline, earlier)
+  }
+
+  claim identical(one.filled(index), other.filled(index))
+
+  if index > 0 { same_sheets(one, other, index - 1) }
 }
