@@ -9,7 +9,7 @@ import ./foam { Bed, Heap, Tongue }
 import ./paper
 import ./scale { Spoon }
 import ./scallops
-import ./timeline { Period, Timeline, one_sheet_has_each_date, sheets_run_forward }
+import ./timeline { Period, Timeline }
 
 // An event with its tongue. Events are numbered in order of time, and kinds as they first appear.
 pub data Piece { event: Event, number: Size, kind_number: Size, tongue: Tongue }
@@ -115,7 +115,6 @@ fn events_on(events: [Event], timeline: Timeline, index: Size) -> [Event] {
   proved require is_in_order(events)
   claim result == dated_on(events, timeline, index) and is_in_order(result)
 
-  proof sheets_are_in_order(events, timeline)
   from = events.partition_point(event => timeline.sheet_of(event.date) < index)
   to = events.partition_point(event => timeline.sheet_of(event.date) <= index)
   proof dated_on_is_a_slice(events, timeline, index, from, to)
@@ -154,7 +153,6 @@ pub fn Eruption.sheet_count(self) -> Size {
   claim every event in @events { @timeline.sheet_of(event.date) < result }
   claim any event in @events { @timeline.sheet_of(event.date) == result - 1 }
 
-  proof sheets_are_in_order(@events, @timeline)
   last = @events.last() else panic("an eruption has events")
   @timeline.sheet_of(last.date) + 1
 }

@@ -41,8 +41,7 @@ pub proof fn neighbours_join(eruption: Eruption, index: Size) {
       and carries(left.poured, right.carried)
   }
 
-  // Those are all the tongues that cross: none runs on for a third sheet, or back to the one
-  // before.
+  // No other tongue crosses a join: none runs on to a third sheet, or back to the one before.
   claim if eruption.sheet(index) is some(sheet) {
     (every piece in sheet.carried { piece.tongue.nose() < paper.width })
       and every piece in sheet.poured { piece.tongue.start >= 0 }
@@ -70,9 +69,11 @@ pub proof fn later_events_change_nothing(
       and before.sheet(index) is some(sheet)
       and until(log, sheet.period.last) == until(longer, sheet.period.last) {
     each_sheet_is_true(before, index)
-    one_sheet_has_each_date(before.timeline, log[0].date, 0)
-    same_start(log, longer, sheet.period.last)
-    prove before.timeline == after.timeline
+
+    // The logs start on the same day, so their sheets have the same dates.
+    prove before.timeline == after.timeline by { same_start(log, longer, sheet.period.last) }
+
+    // This sheet and those before it have the same events.
     prove every earlier in 0..=index {
       dated_on(log, before.timeline, earlier) == dated_on(longer, before.timeline, earlier)
     } by {
@@ -80,6 +81,7 @@ pub proof fn later_events_change_nothing(
       until_has_the_sheet(longer, before.timeline, earlier, index, sheet.period)
     }
 
+    // Only the first sheet's events choose the spoon.
     prove before.spoon == after.spoon
     same_sheets(before, after, index)
   }
@@ -117,17 +119,6 @@ fn fill_copy(
   var next = copy flow
   sheet = next.fill_sheet(index, period, spoon, events)
   (sheet, next)
-}
-
-proof fn sheets_are_in_order(events: [Event], timeline: Timeline) {
-  require is_in_order(events)
-  claim every later in 0..events.size {
-    every earlier in 0..=later {
-      timeline.sheet_of(events[earlier].date) <= timeline.sheet_of(events[later].date)
-    }
-  } by {
-    sheets_run_forward(timeline, events[earlier].date, events[later].date)
-  }
 }
 
 proof fn dated_on_is_a_slice(events: [Event], timeline: Timeline, index: Int, from: Int, to: Int) {

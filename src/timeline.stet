@@ -34,8 +34,6 @@ pub fn Timeline.sheet_of(self, date: time.Date) -> Size {
 pub proof fn sheets_run_forward(timeline: Timeline, earlier: time.Date, later: time.Date) {
   require earlier.day_number() <= later.day_number()
   claim timeline.sheet_of(earlier) <= timeline.sheet_of(later)
-
-  time.epoch_day_is_monotonic(later, earlier)
 }
 
 // Returns none for a sheet after the year 9999.
@@ -58,12 +56,6 @@ pub proof fn one_sheet_has_each_date(timeline: Timeline, date: time.Date, sheet:
   claim timeline.period(timeline.sheet_of(date)) is not none
   claim if timeline.period(sheet) is some(period) {
     period.has(date) == (timeline.sheet_of(date) == sheet)
-  }
-
-  if timeline.period(sheet) is some(period) {
-    time.epoch_day_is_monotonic(date, timeline.start)
-    time.epoch_day_is_monotonic(date, period.first)
-    time.epoch_day_is_monotonic(period.last, date)
   }
 }
 
