@@ -1,6 +1,7 @@
 import ./events { Event }
 import ./helpers { Step, day, log_of, sheets_of }
 import ./poster
+import ./ruler
 
 fn debris_on(sheet: Sheet) -> Debris { Debris.new(sheet, -poster.extra_height(sheet.surface), []) }
 
@@ -25,5 +26,19 @@ test "nothing is cut by a join, or floats on nothing" (steps: List<Step>) {
     debris = debris_on(sheet)
     expect debris.patches().all(patch => patch.left > 0 and patch.right < paper.width)
     expect debris.floaters.all(floater => floater.y >= foam.page_y(sheet.surface[floater.x]))
+  }
+}
+
+test "on the paper, each floating thing meets the foam" {
+  week = day("2026-02-10").through(day("2026-02-16")).map(date => Event { date, size: 100 })
+  sheet = sheets_of(log_of([]) + week)[1]
+  debris = debris_on(sheet)
+  origins = ruler.shapes_of(debris.behind_foam().text()).map(shape => shape.point(0.0, 0.0))
+  expect debris.floaters.size >= 3
+  for floater in debris.floaters {
+    lowest = sheet.surface[floater.x - 10..floater.x + 11].min() else 0
+    expect origins.any(origin => {
+      origin.x == floater.x * 100 and lowest <= origin.height < sheet.surface[floater.x] + 100
+    })
   }
 }

@@ -204,6 +204,18 @@ test "a sheet is A3, unless its foam needs taller paper" {
   expect draw(sheets[1]).contains("viewBox=\"0 -{extra_height(sheets[1].surface)} 1400 ")
 }
 
+test "taller paper has the same scale and floor, and all of it is shown" {
+  log = log_of([]) + [Event { date: day("2026-02-03"), size: each(100, 3000, 9000) }]
+  shapes = shapes_of(draw(sheets_of(log)[1]))
+  [left, top, width, height] =
+    ruler.numbers_in(shapes[0].get("viewBox"))[..] else panic("a viewBox has four numbers")
+  expect (left, width, top + height) == (0.0, 1400.0, 990.0)
+  expect (shapes[0].get("width"), shapes[0].get("height")) == ("420mm", "{height * 3.0 / 10.0}mm")
+
+  clip = shapes[ruler.find(shapes, "sheet") + 1]
+  expect (clip.number("y"), clip.number("width"), clip.number("height")) == (top, width, height)
+}
+
 test "the dribble in the file runs unbroken past the right-hand edge" {
   index = each(0, 1, 7)
   shapes = shapes_of(draw(sheets_of(log_of([]), 8)[index]))

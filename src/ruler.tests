@@ -72,6 +72,10 @@ pub fn Shape.point(self, own_x: F64, own_y: F64) -> Point {
     (x, y) = match name.trim() {
       "translate" => (x + by[0], y + by[1])
       "scale" => (x * by[0], y * by[1])
+      "rotate" if by.size == 1 => {
+        angle = by[0].to_radians()
+        (x * angle.cos() - y * angle.sin(), x * angle.sin() + y * angle.cos())
+      }
       else => panic("the ruler doesn't know this transform")
     }
   }
