@@ -35,22 +35,34 @@ and hang them edge to edge with their bottoms level.
 It exits with 1 for a log that it can't draw, and with 2 for a wrong option or trouble with a file.
 
 ## What's proved
-These are proved of the steps that work out the foam's numbers, whenever a step returns.
-- An event's area is in proportion to its size, to the nearest 0.0009 mm², and its tongue has
-  exactly that area.
-- A tongue rests on the foam before it, with no gap or overlap, and moves nothing left of its start.
-- The foam's surface is never less than 0.9 mm above the floor, and it enters a sheet at the very
-  height at which it left the one before.
-- On a sheet, a later date is never further left.
-- The paper's height is worked out with room for the highest foam, and each event on a sheet gets
-  a place for its flag.
+These are proved of the numbers that each sheet is drawn from, for every log and every spoon. Most
+of the claims are in src/promises.stet.
+- Later events never change a finished sheet. If two logs can be drawn, and have the same events up
+  to a sheet's last day, that sheet's numbers are the same, with the same `--spoon` or with none.
+- Sheets join. The foam enters a sheet at the very height at which it left the one before, and each
+  tongue that runs over the edge is on the next sheet too, with the same shape.
+- Each event that was read has one tongue, on its own month's sheet, and a place for its flag. The
+  tongue starts at the event's date and time.
+- A tongue's area is in proportion to its event's size, to the nearest 0.0009 mm², at one scale for
+  all of the sheets.
+- No tongue overlaps another. That there's no gap is proved of a single pour, and only tested of a
+  whole sheet.
+- The foam's surface is never less than 0.9 mm above the floor, and the paper's height is worked
+  out with room for its highest point.
+
+The proofs begin once the log has been read and sorted, and stop before a sheet is drawn as SVG.
+They don't say that the program finishes without a crash.
 
 ## What's only tested
-- That the steps are put together rightly, and that the SVG files show their numbers. Tests measure
-  each tongue's area and the dribble in the file, and compare both copies of a tongue on a join.
-- That later events don't change a byte of a finished sheet.
-- That each event is on its own month's sheet, and that flags stand in their own tongues.
-- Reading the log, choosing the spoon, the scenery and the debris.
+- That the SVG shows those numbers. Tests read the files back, and measure the tongues' areas,
+  starts and colours, the joins, the dribble, the flags, the key and the paper's size. One pair of
+  sheets is also measured in Chromium's pixels, where that's installed.
+- That the command saves each sheet under its own name, and that later rows don't change a byte of
+  a finished file. The compiler does check that drawing reads no clock, file or setting.
+- That each row of the log becomes the right event, or is refused by its line.
+- That the spoon suits the first sheet, the shape of the scallops, the scenery and the debris.
+
+Headless Chromium blurs the foam of a sheet that it opens directly, but not of one in an `<img>`.
 
 Flags start to overlap at several hundred events a month. A log of 300,000 events over five years
 takes about ten seconds, and makes sheets of 15 MB each.
