@@ -1,8 +1,12 @@
 // These tests run the real main on a simulated machine.
 import server/scenarios { CommandResult, read_file, run_command, write_file }
 import ./helpers { Diary, Step }
+import ./ruler
 
 const books = "2026-01-03,novel,320,Emma\n2026-01-28,comic,90,Maus\n2026-02-10,novel,200,Kim\n"
+
+const readme_books =
+  "2026-01-03,novel,320,Emma\n2026-01-28 21:30,comic,296,Maus\n2026-02-10,poetry,90,Ariel\n"
 
 fn with_tool(scene: fn()) {
   scenarios.run(main, autostart: false, files: [("books.csv", books)], scene)
@@ -163,5 +167,130 @@ test "the title is on every sheet" with scenarios {
   with_tool(() => {
     expect run_command("books.csv -t Bedtime --print {each(1, 2)}").stdout
       .contains(">Bedtime</text>")
+  })
+}
+
+// The foam at a column, from the floor up: each paper's colour, and the heights of its two edges.
+// A shadow has its offset instead.
+fn foam_at(svg: Str, column: Int) -> Text {
+  shapes = ruler.shapes_of(svg)
+  var layers = List<Text>()
+  for at, shape in shapes {
+    id = shape.get("id")
+    if id != "plain" and not id.starts_with("tongue-") { continue }
+    whole = shape.spans().get(column) else continue
+    if whole.low == whole.high { continue }  // Only its tip is here.
+
+    shadow = shapes.first_where(other => other.get("href") == "#{id}") else panic("it has a shadow")
+    (from, to) = (shadow.point(0.0, 0.0), shadow.point(shadow.number("x"), shadow.number("y")))
+    var layer = "shadow {to.x - from.x} {to.height - from.height}"
+    for paper in shapes[at..=if id == "plain" { at } else { at + 1 }] {
+      span = paper.spans()[column]
+      layer.add(", {paper.fill} {span.low} {span.high}")
+    }
+
+    layers.push(layer)
+  }
+
+  layers.join("\n")
+}
+
+// The options, a sheet's number and the foam at its right-hand edge. These sheets may be on
+// someone's wall, so the measurements must never be updated.
+const printed_joins: List<(Text, Int, Text)> = [
+  (
+    "readme.csv",
+    1,
+    """
+      shadow 180 -250, #fffaea 0 550
+      shadow 250 -350, #ffe8ae 550 11373, #f7a91c 550 10673
+      """,
+  ),
+  (
+    "readme.csv",
+    2,
+    """
+      shadow 180 -250, #fffaea 0 550
+      """,
+  ),
+  (
+    "--invent books",
+    1,
+    """
+      shadow 180 -250, #fffaea 0 550
+      shadow 250 -350, #dbcbf8 550 6808, #7c55c7 550 6108
+      shadow 250 -350, #b2ece0 6808 10944, #16a096 6808 10244
+      shadow 250 -350, #ffd6e6 10944 14334, #f272a8 10944 13634
+      """,
+  ),
+  (
+    "--invent books",
+    2,
+    """
+      shadow 180 -250, #fffaea 0 550
+      shadow 250 -350, #dbcbf8 550 4383, #7c55c7 550 3683
+      shadow 250 -350, #ffe8ae 4383 9705, #f7a91c 4383 9005
+      """,
+  ),
+]
+
+test "a sheet that was printed by an earlier version still joins the next" with scenarios {
+  (options, number, printed) = printed_joins[each(0..printed_joins.size)]
+  with_tool(() => {
+    write_file("readme.csv", readme_books)
+    expect foam_at(run_command("{options} --print {number}").stdout, 1400) == printed
+    expect foam_at(run_command("{options} --print {number + 1}").stdout, 0) == printed
+  })
+}
+
+test "the README's books are saved, and are unchanged by a March book" with scenarios {
+  with_tool(() => {
+    write_file("books.csv", readme_books)
+    expect run_command("books.csv --title 'Books I finished'").stdout == """
+      posters/sheet-001.svg: January 2026, 2 events (new)
+      posters/sheet-002.svg: February 2026, 1 event (new)
+
+      """
+    longer = readme_books + "2026-03-01,novel,210,Persuasion\n"
+    expect run_command("- --title 'Books I finished'", input: longer).stdout == """
+      posters/sheet-001.svg: January 2026, 2 events (unchanged)
+      posters/sheet-002.svg: February 2026, 1 event (unchanged)
+      posters/sheet-003.svg: March 2026, 1 event (new)
+
+      """
+  })
+}
+
+test "it names each invented sheet, and says which need taller paper" with scenarios {
+  with_tool(() => {
+    expect run_command("").stdout == """
+      posters/invented/sheet-001.svg: September 2026, 10 events (new)
+      posters/invented/sheet-002.svg: October 2026, 15 events (new)
+      posters/invented/sheet-003.svg: November 2026, 13 events (new)
+      posters/invented/sheet-004.svg: December 2026, 8 events (new)
+      posters/invented/sheet-005.svg: January 2027, 10 events (new)
+      posters/invented/sheet-006.svg: February 2027, 15 events (new)
+      posters/invented/invented.csv: the log
+
+      """
+    expect run_command("--invent feeds --sheets 2 -o feeds").stdout == """
+      feeds/sheet-001.svg: September 2026, 142 events (new)
+      feeds/sheet-002.svg: October 2026, 151 events (new)
+      feeds/invented.csv: the log
+
+      """
+    write_file(
+      "tall.csv",
+      """
+        2026-01-01,novel,100,Thin
+        2026-02-02,novel,4000,Thick
+        2026-02-03,comic,4000,Thicker
+        """,
+    )
+    expect run_command("tall.csv --spoon 10").stdout == """
+      posters/sheet-001.svg: January 2026, 1 event (new)
+      posters/sheet-002.svg: February 2026, 2 events, on taller paper (new)
+
+      """
   })
 }
