@@ -2,22 +2,15 @@
 """Hangs two sheets side by side in Chromium, and measures the pixels that a person would see."""
 import os
 import pathlib
-import shutil
-import struct
 import subprocess
-import sys
-import zlib
+
+import chromium
 
 WIDTH, HEIGHT, FLOOR = 1400, 990, 860
 RED = (0xE8, 0x49, 0x3C), (0xFF, 0xC4, 0xB5)
 AMBER = (0xF7, 0xA9, 0x1C), (0xFF, 0xE8, 0xAE)
 CREAM = (0xFF, 0xFA, 0xEA), (0xFF, 0xFA, 0xEA)
 SQUARE = (0xB5, 0xA6, 0xC2), (0xB5, 0xA6, 0xC2)
-
-browser = shutil.which("chromium")
-if not browser:
-    pathlib.Path(os.environ["SKIP_FILE"]).write_text("Chromium isn't installed")
-    sys.exit()
 
 # The tongues are far enough apart that none is in another's shadow. The third crosses the join.
 pathlib.Path("log.csv").write_text(
@@ -28,43 +21,8 @@ pathlib.Path("wall.html").write_text(
     "<body style='margin:0;display:flex'>"
     + "".join(f"<img src='posters/sheet-00{n}.svg' width={WIDTH} height={HEIGHT}>" for n in (1, 2))
 )
-options = ["--headless", "--disable-gpu", "--hide-scrollbars", "--user-data-dir=profile"]
-options += ["--screenshot=wall.png", f"--window-size={2 * WIDTH},{HEIGHT + 200}"]
-if os.geteuid() == 0:
-    options.append("--no-sandbox")  # Chromium won't start as root without it.
-subprocess.run([browser, *options, "wall.html"], check=True, capture_output=True, timeout=120)
-
-
-def read_png(name):
-    png = pathlib.Path(name).read_bytes()
-    width, _, depth, kind = struct.unpack(">IIBB", png[16:26])
-    assert (width, depth) == (2 * WIDTH, 8) and kind in (2, 6)
-    packed, at = b"", 8
-    while at < len(png):
-        size, tag = struct.unpack(">I4s", png[at : at + 8])
-        if tag == b"IDAT":
-            packed += png[at + 8 : at + 8 + size]
-        at += size + 12
-
-    raw, step = zlib.decompress(packed), 3 if kind == 2 else 4
-    stride = width * step + 1
-    rows, above = [], bytes(stride - 1 + step)
-    for y in range(HEIGHT):
-        method = raw[y * stride]
-        row = bytearray(step) + raw[y * stride + 1 : (y + 1) * stride]
-        for i in range(step, len(row)):
-            a, b, c = row[i - step], above[i], above[i - step]
-            if method < 4:
-                guess = (0, a, b, (a + b) // 2)[method]
-            else:
-                guess = a if b == c else min((a, b, c), key=lambda near: abs(a + b - c - near))
-            row[i] = (row[i] + guess) & 255
-        rows.append(list(zip(row[step::step], row[step + 1 :: step], row[step + 2 :: step])))
-        above = row
-    return rows
-
-
-pixels = read_png("wall.png")
+pixels = chromium.pixels_of(chromium.screenshot("wall.html", 2 * WIDTH, HEIGHT + 200))
+assert len(pixels[0]) == 2 * WIDTH
 
 
 def is_paper(x, y, paper):
