@@ -224,3 +224,16 @@ test "the dribble in the file runs unbroken past the right-hand edge" {
   for column in left - 1..=1401 { expect plain.has(column) }
   expect plain.all((_, span) => span.high >= 300)
 }
+
+// A viewer may draw a piece at one resolution and then fit it to the page, which smears it if it's
+// stretched more one way than the other.
+test "everything is drawn in its true proportions" (diary: Diary) {
+  for sheet in diary.sheets(8) {
+    for shape in shapes_of(draw(sheet)) {
+      origin = shape.point(0.0, 0.0)
+      across = origin.distance_to(shape.point(1000.0, 0.0))
+      down = origin.distance_to(shape.point(0.0, 1000.0))
+      expect (across - down).abs() <= 3.0  // Each point is rounded.
+    }
+  }
+}

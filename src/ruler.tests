@@ -13,6 +13,10 @@ pub data Shape {
 // A place on the paper, in hundredths of a unit from the left edge and above the floor.
 pub data Point { x: Int, height: Int }
 
+pub fn Point.distance_to(self, other: Point) -> F64 {
+  F64(other.x - @x).hypot(F64(other.height - @height))
+}
+
 const floor = 860.0
 
 // The elements are in the order in which they're painted.
@@ -71,10 +75,15 @@ pub fn Shape.point(self, own_x: F64, own_y: F64) -> Point {
     by = numbers_in(arguments)
     (x, y) = match name.trim() {
       "translate" => (x + by[0], y + by[1])
-      "scale" => (x * by[0], y * by[1])
-      "rotate" if by.size == 1 => {
+      "scale" => (x * by[0], y * by[by.size - 1])
+      "rotate" => {
         angle = by[0].to_radians()
-        (x * angle.cos() - y * angle.sin(), x * angle.sin() + y * angle.cos())
+        (pivot_x, pivot_y) = if by.size == 3 { (by[1], by[2]) } else { (0.0, 0.0) }
+        (across, down) = (x - pivot_x, y - pivot_y)
+        (
+          pivot_x + across * angle.cos() - down * angle.sin(),
+          pivot_y + across * angle.sin() + down * angle.cos(),
+        )
       }
       else => panic("the ruler doesn't know this transform")
     }
@@ -154,4 +163,9 @@ test "the ruler follows fills and transforms" {
   expect shapes.map(shape => shape.fill) == ["red", "red", ""]
   expect shapes[1].area() == 8.0
   expect shapes[1].spans().get(2) == Span { low: 200, high: 200 }
+}
+
+test "the ruler follows an even scale, and a turn about a point" {
+  shape = shapes_of("<g transform='rotate(90 10 860) scale(2)'/>")[0]
+  expect shape.point(6.0, 430.0) == Point { x: 1000, height: -200 }
 }

@@ -1,12 +1,61 @@
 #!/usr/bin/env python3
 """Checks that Chromium shows a sheet the same when it's opened by itself as inside a page."""
+import concurrent.futures
+import math
 import os
 import pathlib
+import random
 import subprocess
+import xml.etree.ElementTree as xml
 
 import chromium
 
-subprocess.run([os.environ["PROGRAM"]], check=True)
-sheet = "posters/invented/sheet-002.svg"
-pathlib.Path("page.html").write_text(f"<body style='margin:0'><img src='{sheet}'>")
-assert chromium.screenshot(sheet, 1600, 1300) == chromium.screenshot("page.html", 1600, 1300), sheet
+PIXELS_PER_MM = 96 / 25.4
+
+
+def save(folder, *options, log=None):
+    command = [os.environ["PROGRAM"], "--out", folder, *options] + (["-"] if log else [])
+    subprocess.run(command, input=log, text=True, check=True)
+    return sorted(pathlib.Path(folder).glob("*.svg"))
+
+
+def random_log(seed):
+    """Two months of anything from a lone event to a crowd, so that pieces lie near and far apart."""
+    rng = random.Random(seed)
+    return "".join(
+        f"2026-0{month}-{rng.randint(1, 28):02},kind {rng.randrange(5)},{rng.randrange(300)}\n"
+        for month in (1, 2)
+        for _ in range(rng.choice([1, 3, 20, 70]))
+    )
+
+
+def looks_the_same(sheet, zoom):
+    size = xml.parse(sheet).getroot().attrib
+    width, height = (math.ceil(int(size[side][:-2]) * PIXELS_PER_MM) for side in ("width", "height"))
+    page = sheet.with_suffix(f".{zoom}.html")
+    page.write_text(f"<body style='margin:0'><img src='{sheet.name}'>")
+    alone, inside = (chromium.screenshot(file, width, height + 200, zoom) for file in (sheet, page))
+    return alone == inside
+
+
+BOOKS = "2026-01-03,novel,320,Emma\n2026-01-28 21:30,comic,296,Maus\n2026-02-10,poetry,90,Ariel\n"
+BOOKS += "2026-03-01,novel,210,Persuasion\n"
+TALL = "2026-01-01,novel,100,Thin\n2026-02-02,novel,4000,Thick\n2026-02-03,comic,4000,Thicker\n"
+
+# Seven sheets take in every place in the scenery.
+runs = [
+    save("invented", "--sheets", "7"),
+    save("feeds", "--invent", "feeds", "--sheets", "2"),
+    save("books", "--title", "Books I finished", log=BOOKS),
+    save("tall", "--spoon", "10", log=TALL),
+    save("random-1", "--spoon", "5", log=random_log(1)),
+    save("random-5", "--spoon", "20", log=random_log(5)),
+]
+views = [(sheet, 1) for sheets in runs for sheet in sheets]
+views += [(sheets[1], zoom) for sheets, zoom in zip(runs, [3, 2, 2.5, 2, 1.25, 1.5])]
+
+with concurrent.futures.ThreadPoolExecutor(2) as pool:
+    verdicts = list(pool.map(lambda view: looks_the_same(*view), views))
+
+wrong = [f"{sheet} at {zoom}x" for (sheet, zoom), same in zip(views, verdicts) if not same]
+assert not wrong, f"{len(wrong)} of {len(views)} views differ: {wrong}"
