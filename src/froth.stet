@@ -1,5 +1,6 @@
 // Draws the foam. Its outlines are written in the heap's own whole numbers, so a tongue has the
-// same exact shape in the file, and on both sheets if it crosses a join.
+// same exact shape in the file, and on both sheets if it crosses a join. Those are hundredths of a
+// unit, across as well as up, since a viewer may smear what's scaled more one way than the other.
 import markup
 import random
 import ./craft
@@ -14,16 +15,17 @@ const overhang = 12
 const shade = "#331f38"
 
 // The underside of the first sheet's spill, from the floor, up the table's edge, to the crater.
-const spill_underside = "H372q-22 0-14 2000q20 1500 12 4500q-8 4000-12 8500q-6-2500-12 300"
-  + "q-4-5000-12-4200q-6 600-6 4400q-8-2200-16 400q-18 600-18 3200q-2-1800-10-1400q-6 600-8 5200"
-  + "q-4-5200-14-4600q-8 600-6 6400q-6-2600-14-1800q-6 800-4 5600q-4-5600-14-5200q-8 600-6 6000"
-  + "q-4-3200-12-2600q-6 600-4 3200q-14-200-14 1400z"
+const spill_underside = "H37200q-2200 0-1400 2000q2000 1500 1200 4500q-800 4000-1200 8500"
+  + "q-600-2500-1200 300q-400-5000-1200-4200q-600 600-600 4400q-800-2200-1600 400"
+  + "q-1800 600-1800 3200q-200-1800-1000-1400q-600 600-800 5200q-400-5200-1400-4600"
+  + "q-800 600-600 6400q-600-2600-1400-1800q-600 800-400 5600q-400-5600-1400-5200"
+  + "q-800 600-600 6000q-400-3200-1200-2600q-600 600-400 3200q-1400-200-1400 1400z"
 
 pub fn draw(sheet: Sheet) -> Html {
   var pieces: List<Html> = [plain_foam(sheet.index)]
   for piece in sheet.carried { pieces.push(draw_tongue(piece)) }
   for piece in sheet.poured { pieces.push(draw_tongue(piece)) }
-  "<g transform='translate(0 {paper.floor}) scale(1 -.01)'>\n{pieces}</g>\n"
+  "<g transform='translate(0 {paper.floor}) scale(.01 -.01)'>\n{pieces}</g>\n"
 }
 
 fn plain_foam(sheet_index: Size) -> Html {
@@ -33,10 +35,10 @@ fn plain_foam(sheet_index: Size) -> Html {
     "{edge(left, scallops.spill()[left..] + dribble[..overhang])}V0{spill_underside}"
   } else {
     levels = dribble[paper.width - overhang..] + dribble + dribble[..overhang]
-    "{edge(-overhang, levels)}V0H{-overhang}z"
+    "{edge(-overhang, levels)}V0H{across(-overhang)}z"
   }
 
-  shadow: Html = "<use href='#plain' x='1.8' y='-250' fill='{shade}' opacity='.3'/>"
+  shadow: Html = "<use href='#plain' x='180' y='-250' fill='{shade}' opacity='.3'/>"
   "{shadow}<g fill='{craft.cream}'><path id='plain' d='{outline}'/></g>\n"
 }
 
@@ -57,7 +59,7 @@ fn draw_tongue(piece: Piece) -> Html {
 // A thin tongue has a thin shadow, or it would black out the ones below.
 fn shadow_of(piece: Piece) -> Html {
   drop = min(piece.tongue.thickness.sum() / piece.tongue.thickness.size / 4, 350)
-  x = (F64(drop) * 0.007).to_fixed(1)
+  x = (drop * 7 + 50) / 100 * 10  // This is 0.7 of the drop, to the nearest tenth of a unit.
   "<use href='#tongue-{piece.number}' x='{x}' y='{-drop}' fill='{shade}' opacity='.3'/>"
 }
 
@@ -67,7 +69,9 @@ fn band(tongue: Tongue, reach: fn(Int) -> Int) -> Text {
   "{edge(tongue.start, top)}{steps(tongue.base.reversed(), -1)}z"
 }
 
-fn edge(start: Int, levels: [Int]) -> Text { "M{start} {levels[0]}{steps(levels, 1)}" }
+fn across(columns: Int) -> Int { columns * foam.per_unit }
+
+fn edge(start: Int, levels: [Int]) -> Text { "M{across(start)} {levels[0]}{steps(levels, 1)}" }
 
 // A line through the levels, a column apart, in which each straight run is one step.
 fn steps(levels: [Int], direction: Int) -> Text {
@@ -75,7 +79,7 @@ fn steps(levels: [Int], direction: Int) -> Text {
   for at in 1..levels.size {
     rise = levels[at] - levels[at - 1]
     if at + 1 < levels.size and levels[at + 1] - levels[at] == rise { continue }
-    path.add("{(at - from) * direction} {levels[at] - levels[from]} ")
+    path.add("{across(at - from) * direction} {levels[at] - levels[from]} ")
     from = at
   }
 
@@ -97,8 +101,8 @@ fn bubbles(piece: Piece) -> List<Html> {
     })
 
     if has_room {
-      x = tongue.start + at
-      dots.push("<ellipse cx='{x}' cy='{y}' rx='{radius}' ry='{reach}' opacity='.55'/>")
+      x = across(tongue.start + at)
+      dots.push("<circle cx='{x}' cy='{y}' r='{reach}' opacity='.55'/>")
     }
 
     at += rng.between(9, 24)

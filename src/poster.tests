@@ -41,9 +41,9 @@ test "a tongue's colour fills most of its outline, and nothing strays outside" (
       }
 
       for dot in parts[2..] {
-        (x, y) = (dot.number("cx"), dot.number("cy"))
-        first = dot.point(x - dot.number("rx"), y - dot.number("ry"))
-        last = dot.point(x + dot.number("rx"), y + dot.number("ry"))
+        (x, y, radius) = (dot.number("cx"), dot.number("cy"), dot.number("r"))
+        first = dot.point(x - radius, y - radius)
+        last = dot.point(x + radius, y + radius)
         for column in first.x / 100..=last.x / 100 {
           expect body[column].low <= first.height < last.height <= body[column].high
         }

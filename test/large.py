@@ -9,6 +9,8 @@ import xml.etree.ElementTree as xml
 
 EVENTS = 24_000
 SPOON = 1700
+PER_UNIT = 100
+WIDTH = 1400 * PER_UNIT
 rng = random.Random(1)
 start = datetime.datetime(2024, 1, 1)
 minutes = sorted(rng.randrange(731 * 24 * 60) for _ in range(EVENTS))
@@ -43,13 +45,13 @@ for name in sheets:
 
     for number, points in here.items():
         pairs = zip(points, points[1:] + points[:1])
-        area = sum(x1 * y0 - x0 * y1 for (x0, y0), (x1, y1) in pairs) / 2
+        area = sum(x1 * y0 - x0 * y1 for (x0, y0), (x1, y1) in pairs) / 2 / PER_UNIT
         assert abs(area - sizes[number] / SPOON * 160_000) <= 0.5001, (name, number)
 
     for number, points in leaving.items():
-        assert here[number] == [(x - 1400, y) for x, y in points], (name, number)
+        assert here[number] == [(x - WIDTH, y) for x, y in points], (name, number)
 
-    leaving = {number: points for number, points in here.items() if max(points)[0] > 1400}
+    leaving = {number: points for number, points in here.items() if max(points)[0] > WIDTH}
     assert leaving, name
     tongues.update(here)
 
