@@ -1,5 +1,6 @@
 // The craft box: the coloured papers, and what every part of the picture needs to cut and stick.
 import markup
+import ./paper
 
 pub const ink = "#33283f"
 pub const cream = "#fffaea"
@@ -27,12 +28,21 @@ pub fn color(number: Size) -> Color {
   Color { main: "hsl({hue},{45 + number % 3 * 12}%,47%)", pale: "hsl({hue},70%,86%)" }
 }
 
-// Lifts pieces off the page, so that they cast a shadow. It needs `definitions`.
-pub fn raised(pieces: Html) -> Html { "<g filter='url(#raised)'>{pieces}</g>\n" }
+// Lifts pieces off the page, so that they cast a shadow. It needs `definitions` and `backing`.
+pub fn raised(pieces: Html) -> Html {
+  "<g filter='url(#raised)'><use href='#backing'/>{pieces}</g>\n"
+}
+
+// A clear sheet, the size of the paper, that every raised group begins with, in art/ too. If pieces
+// have only gaps between them, Chromium splits them and all that's in front into layers, which it
+// blurs as it puts them together.
+pub fn backing(top: Int, height: Int) -> Html {
+  "<rect id='backing' y='{top}' width='{paper.width}' height='{height}' fill-opacity='0' pointer-events='none'/>"
+}
 
 // The grain's tile divides a sheet's width, so it lines up across a join.
 pub const definitions: Html = """
-  <filter id="raised" x="-30%" y="-30%" width="160%" height="160%" color-interpolation-filters="sRGB">
+  <filter id="raised" x="-1%" y="-1%" width="102%" height="102%" color-interpolation-filters="sRGB">
   <feGaussianBlur in="SourceAlpha" stdDeviation="1.2"/><feOffset dx="2.5" dy="3.5"/>
   <feColorMatrix values="0 0 0 0 .2 0 0 0 0 .12 0 0 0 0 .22 0 0 0 .32 0"/>
   <feMerge><feMergeNode/><feMergeNode in="SourceGraphic"/></feMerge>

@@ -45,7 +45,7 @@ pub fn draw(sheet: Sheet, title: Str = "") -> Text uses nothing {
   height = paper.height - top
   page: Html = """
     <svg xmlns="http://www.w3.org/2000/svg" width="{millimetres(paper.width)}mm" height="{millimetres(height)}mm" viewBox="0 {top} {paper.width} {height}">
-    <defs>{craft.definitions}
+    <defs>{craft.definitions}{craft.backing(top, height)}
     <clipPath id="sheet"><rect y="{top}" width="{paper.width}" height="{height}"/></clipPath></defs>
     <g clip-path="url(#sheet)" font-family="{lettering.fonts}" font-weight="bold">
     {layers(sheet, top, title)}

@@ -237,3 +237,16 @@ test "everything is drawn in its true proportions" (diary: Diary) {
     }
   }
 }
+
+// test/sharp.py shows why, but it needs Chromium.
+test "in every place, whatever casts a soft shadow is on a clear backing that covers the paper" {
+  log = log_of([]) + [Event { date: day("2026-02-03"), size: 9000 }]
+  shapes = shapes_of(draw(sheets_of(log, 7)[each(0..7)]))
+  backing = shapes[ruler.find(shapes, "backing")]
+  expect backing.number("fill-opacity") == 0.0
+  expect "0 {backing.get("y")} {backing.get("width")} {backing.get("height")}"
+    == shapes[0].get("viewBox")
+  for at, shape in shapes {
+    if shape.get("filter") != "" { expect shapes[at + 1].get("href") == "#backing" }
+  }
+}

@@ -1,4 +1,6 @@
 """Looks at files in Chromium. A script that imports this is skipped where there's no Chromium."""
+import base64
+import json
 import os
 import pathlib
 import shutil
@@ -14,16 +16,53 @@ if not browser:
     sys.exit()
 
 
+def visit(page, folder, *options):
+    command = [browser, "--headless", "--disable-gpu", f"--user-data-dir={folder}", *options]
+    if os.geteuid() == 0:
+        command.append("--no-sandbox")  # Chromium won't start as root without it.
+    return subprocess.run([*command, page], check=True, capture_output=True, timeout=120).stdout
+
+
 def screenshot(page, width, height, zoom=1):
     """The bytes of a PNG file."""
     with tempfile.TemporaryDirectory(dir=".") as folder:
-        options = ["--headless", "--disable-gpu", "--hide-scrollbars", f"--user-data-dir={folder}"]
-        options += [f"--screenshot={folder}/shot.png", f"--window-size={width},{height}"]
-        options += [f"--force-device-scale-factor={zoom}"]
-        if os.geteuid() == 0:
-            options.append("--no-sandbox")  # Chromium won't start as root without it.
-        subprocess.run([browser, *options, page], check=True, capture_output=True, timeout=120)
+        window = [f"--window-size={width},{height}", f"--force-device-scale-factor={zoom}"]
+        visit(page, folder, "--hide-scrollbars", f"--screenshot={folder}/shot.png", *window)
         return pathlib.Path(folder, "shot.png").read_bytes()
+
+
+def evaluate(body, script):
+    """What a JavaScript function's body returns, once a page with this body has loaded."""
+    answer = f"JSON.stringify((() => {{{script}}})())"
+    with tempfile.TemporaryDirectory(dir=".") as folder:
+        page = pathlib.Path(folder, "page.html")
+        page.write_text(
+            f"<body>{body}<script>onload = () => document.body.textContent = {answer}</script>"
+        )
+        shown = visit(page, folder, "--dump-dom").decode()
+        return json.loads(shown.partition("<body>")[2].partition("</body>")[0])
+
+
+def share_that_differs(first, second, by):
+    """Of two PNG files' pixels, the share in which a channel differs by more than `by`."""
+    pictures = "".join(
+        f"<img src='data:image/png;base64,{base64.b64encode(png).decode()}'>"
+        for png in (first, second)
+    )
+    script = """
+        const [a, b] = [...document.images].map(image => {
+            const canvas = new OffscreenCanvas(image.width, image.height).getContext("2d")
+            canvas.drawImage(image, 0, 0)
+            return canvas.getImageData(0, 0, image.width, image.height).data
+        })
+        const differs = at => Math.abs(a[at] - b[at]) > %d
+        let count = 0
+        for (let at = 0; at < a.length; at += 4) {
+            if (differs(at) || differs(at + 1) || differs(at + 2)) count++
+        }
+        return count / (a.length / 4)
+    """
+    return evaluate(pictures, script % by)
 
 
 def pixels_of(png):

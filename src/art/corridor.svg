@@ -1,4 +1,4 @@
-<g filter="url(#raised)">
+<g filter="url(#raised)"><use href="#backing"/>
   <g id="lockers">
     <g id="locker">
       <path d="M210 500h62v296h-62z" fill="#7d9fb4"/>

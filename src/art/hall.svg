@@ -1,4 +1,4 @@
-<g filter="url(#raised)">
+<g filter="url(#raised)"><use href="#backing"/>
   <g id="hall-window">
     <path d="M450 540V330a75 75 0 0 1 150 0v210z" fill="#e9efe2"/>
     <path d="M460 530V330a65 65 0 0 1 130 0v200z" fill="#bfe0ea"/>
@@ -11,7 +11,7 @@
   <path d="M660 250q215 18 430 0l-20 36 20 36q-215 18-430 0l20-36z" fill="#f3e3b5"/>
   <text x="875" y="311" font-size="44" text-anchor="middle" fill="#5f7f86" textLength="330" lengthAdjust="spacingAndGlyphs">SCIENCE FAIR</text>
 </g>
-<g filter="url(#raised)">
+<g filter="url(#raised)"><use href="#backing"/>
   <!-- The other entries. -->
   <path d="M700 690l-4-150 44 10h96l44-10-4 150z" fill="#e3cfa4"/><path d="M740 550h96v140h-96z" fill="#f0e0bb"/>
   <text x="788" y="574" font-size="15" text-anchor="middle" fill="#6d6280">PLANETS</text>
