@@ -49,7 +49,7 @@ pub fn draw(sheet: Sheet, title: Str = "") -> Text uses nothing {
     <clipPath id="sheet"><rect y="{top}" width="{paper.width}" height="{height}"/></clipPath></defs>
     <g clip-path="url(#sheet)" font-family="{lettering.fonts}" font-weight="bold">
     {layers(sheet, top, title)}
-    <rect y="{top}" width="{paper.width}" height="{height}" fill="url(#grain)"/>
+    <rect y="{top}" width="{paper.width}" height="{height}" fill="url(#grain)" pointer-events="none"/>
     </g></svg>
 
     """
