@@ -1,12 +1,7 @@
 # Notes
 
 ## Open questions about the spec
-- **How much time is a sheet?** The spec says "run it again next month", so a sheet is a calendar
-  month. It counts as finished once its month is over.
-- **What if a later month is far busier than the first?** True areas and unchanged sheets rule out
-  a new scale, so that sheet gets taller paper. Hang the sheets with their bottom edges level.
-- **What about an event that's added late, with an old date?** It isn't a *later* event, so it
-  changes its own sheet and may change those after it. On the first sheet it may change the scale.
+None.
 
 ## Rules that must always hold
 1. My sheets join exactly: the foam leaves one at the very heights at which it enters the next.
@@ -16,8 +11,15 @@
 4. The flow never breaks, however long I log nothing, and it leaves by the right-hand edge.
 5. No event goes missing: each has a tongue that starts at its date, and a flag. A line that can't
    be read is refused by its number, and is never skipped.
+6. A sheet's foam is sharp whether I open it by itself or see it in a page, at its own size or
+   enlarged, on ordinary or taller paper.
+7. A sheet that I printed with an earlier version joins exactly to the next one printed with this.
 
 ## Other rules
+- A sheet is a calendar month. It counts as finished once its month is over.
+- A month that's far busier than the first gets taller paper, and never a new scale.
+- An event that's added late, with an old date, isn't a *later* event. It changes its own sheet and
+  may change those after it. On the first sheet it may change the scale.
 - The first sheet begins on the first event's day. If that's after the 15th, the sheet takes in the
   next month too. Until the first sheet is finished, its scale may change from run to run.
 - A tongue starts above its date and runs to the right, by at most a sheet's width, so the foam is

@@ -57,12 +57,14 @@ They don't say that the program finishes without a crash.
 - That the SVG shows those numbers. Tests read the files back, and measure the tongues' areas,
   starts and colours, the joins, the dribble, the flags, the key and the paper's size. One pair of
   sheets is also measured in Chromium's pixels, where that's installed.
+- That a sheet is as sharp opened by itself as inside a page. Where Chromium is installed, the two
+  are compared pixel by pixel, at their own size and enlarged, on ordinary and taller paper. It also
+  checks that pointing at a flag finds its full label.
+- That a sheet from an earlier version joins the next from this one. Four joins are on record.
 - That the command saves each sheet under its own name, and that later rows don't change a byte of
   a finished file. The compiler does check that drawing reads no clock, file or setting.
 - That each row of the log becomes the right event, or is refused by its line.
 - That the spoon suits the first sheet, the shape of the scallops, the scenery and the debris.
 
-Headless Chromium blurs the foam of a sheet that it opens directly, but not of one in an `<img>`.
-
 Flags start to overlap at several hundred events a month. A log of 300,000 events over five years
-takes about ten seconds, and makes sheets of 15 MB each.
+takes about ten seconds, and makes sheets of 18 MB each.
