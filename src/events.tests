@@ -17,6 +17,24 @@ test "a label may hold commas and quotes" {
   expect parse("2026-03-14,record,1,The 12\" mix").events[0].label == "The 12\" mix"
 }
 
+test "a quote that's left open is refused by its line, and takes no later row into its label" {
+  closing = each("The 12\"", "\"", "\"I, Robot\"")
+  text = """
+    2026-03-01,record,1,Help
+    2026-03-02,record,1,"Heroes
+    2026-03-03,record,1,Low
+    2026-03-04,record,1,{closing}
+    """
+  expect parse(text) fails BadRow { line: 2, problem: :bad_quotes }
+}
+
+test "two ditto marks don't make one event of two" {
+  expect parse("2026-03-01,a,1,Emma\n2026-03-02,a,1,\"\n2026-03-03,a,1,\"\n") fails BadRow {
+    line: 2,
+    problem: :bad_quotes,
+  }
+}
+
 test "a header names the columns, in any order" {
   log = parse("Size;Mood;Date\n2.5;fine;2026-03-14\n")
   expect log.events == [Event { date: day("2026-03-14"), size: 2.5 }]
