@@ -90,6 +90,57 @@ test "a bad row is refused by its line" {
   expect parse("date,size\n2026-03-14,1,5") fails BadRow { line: 2, problem: :too_many_cells }
 }
 
+// What someone may put in a cell, and what it means, which is none if its quote is left open.
+table Wording | written: Str              | meant: Str? {
+  plain       | "Emma"                    | "Emma"
+  dated       | "2001-01-01"              | "2001-01-01"
+  inches      | "The 12\""                | "The 12\""
+  quoted      | "\"I, Robot; \"\"2\"\"\"" | "I, Robot; \"2\""
+  two_lines   | "\"Up\n2001-01-01 on\""   | "Up 2001-01-01 on"
+  left_open   | "\"I, Claudius"           | none
+  ditto       | "\""                      | none
+}
+
+data Row { wording: Wording, is_in_kind: Bool }
+
+table Order   | names: Str             | has_header: Bool {
+  unnamed     | "date kind size label" | false
+  usual       | "date kind size label" | true
+  date_inside | "kind date label size" | true
+  date_last   | "size label kind date" | true
+}
+
+test "each row is its own event, or the first that can't be read is refused by its line" (
+  rows: List<Row>,
+  order: Order,
+) {
+  separator = each(",", ";", "\t")
+  names = order.names.words().list()
+  var text = if order.has_header { "{names.join(separator)}\n" } else { "" }
+  var wanted = List<Event>(), first_bad_line: Int? = none
+  for at, row in rows {
+    date = day("2026-03-01").plus_days(at) else panic("the calendar is longer than the log")
+    column = if row.is_in_kind { "kind" } else { "label" }
+    if row.wording.meant is some(meant) {
+      (kind, label) = if row.is_in_kind { (meant, "a") } else { ("a", meant) }
+      wanted.push(Event { date, kind, size: 2, label })
+    } else if first_bad_line is none {
+      first_bad_line = text.count("\n") + 1
+    }
+
+    var cells = Map.of_pairs([("date", "{date}"), ("kind", "a"), ("size", "2"), ("label", "a")])
+    cells[column] = row.wording.written
+    text.add("{names.map(name => copy cells[name]).join(separator)}\n")
+  }
+
+  log = parse(text) catch refused {
+    expect refused.line == first_bad_line
+    return
+  }
+
+  expect first_bad_line is none and log.events == wanted
+}
+
 test "a damaged log is read or refused" (position: u16, new_byte: u8?) {
   var input = copy "date,kind,size,label\n2026-03-14T09:30Z,a,2.5,\"b, c\"\n".bytes
   index = Int(position) % input.size
