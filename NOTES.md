@@ -27,8 +27,10 @@ None.
 - Rows may be in any order. Events at the same time keep their order, and time zones are ignored.
 - Cells are separated by commas, semicolons or tabs, whichever the first row has first. A header's
   other columns are ignored, with a warning. A row that starts with a date is never a header.
-- A line ends with LF, CR LF or CR, in any mix. A cell that opens with a quote runs on to the next
-  quote, even on a later line, so a quote that's left open can take later rows into a label.
+- A line ends with LF, CR LF or CR, in any mix.
+- A quoted cell may have several lines. But if one of them has a date that stands by itself, as it
+  would in a row, the quote is taken to be left open, and its row is refused. An open quote that
+  takes in no readable date can't be told from a long label.
 - A missing kind is "event", a missing size is 1, and a missing label is the kind. Sizes are kept
   to six decimal places. A size of 0 gets a flag and no foam, and a negative one is refused.
 - An event of more than 6,250,000 spoonfuls is refused, before anything is saved.

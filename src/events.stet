@@ -51,8 +51,11 @@ pub fn parse(written: Str) -> EventLog {
   strict = csv.repair(text, separator, leniency)
   var reader = csv.reader(strict, separator), log = EventLog { events: [] }
   var header: Columns? = none
-  while reader.next() catch e { fail BadRow { line: e.line, problem: :bad_quotes } } {
+  while reader.next() catch _ { fail BadRow { line: reader.line, problem: :bad_quotes } } {
     if reader.row.all(cell => cell.is_blank()) { continue }
+    if reader.row.any(cell => has_taken_a_row(cell, separator)) {
+      fail BadRow { line: reader.line, problem: :bad_quotes }
+    }
 
     if header is none and log.events.is_empty() {
       names = reader.row.map(cell => cell.trim().lower_ascii())
@@ -89,6 +92,14 @@ fn separator_of(text: Str) -> csv.Separator {
     some('\t') => '\t'
     else => ','
   }
+}
+
+// A quote that's left open runs on to the next quote, which can make valid CSV. What tells it from
+// a label on several lines is that it has taken in a row's date.
+fn has_taken_a_row(cell: Str, separator: csv.Separator) -> Bool {
+  cell.has('\n') and cell.lines().any(line => {
+    line.split(separator).any(part => parse_date(unicode.trim(part)) is not none)
+  })
 }
 
 // A row that starts with a date is an event, even if its kind or label is the word "date".

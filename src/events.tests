@@ -87,6 +87,7 @@ test "a bad row is refused by its line" {
   expect parse("2026-03-14,a,{size}") fails BadRow { line: 1, problem: :bad_size }
 
   expect parse("2026-03-14,\"a") fails BadRow { line: 1, problem: :bad_quotes }
+  expect parse("2026-03-01\n\n2026-03-14,\"a") fails BadRow { line: 3, problem: :bad_quotes }
   expect parse("date,size\n2026-03-14,1,5") fails BadRow { line: 2, problem: :too_many_cells }
 }
 
