@@ -45,6 +45,17 @@ test "tabs separate cells too" {
   expect parse("2026-03-14\tleft, then right").events[0].kind == "left, then right"
 }
 
+test "a row that has only a date doesn't stop later ones from using semicolons or tabs" {
+  text = "2026-03-01\n2026-03-02;novel;320\n".replace(";", each(";", "\t"))
+  expect parse(text).events.map(event => event.kind) == ["event", "novel"]
+}
+
+test "a comma inside a header's quotes isn't the separator" {
+  log = parse("\"Title, in full\";Date\nEmma;2026-03-14\n")
+  expect log.events == [Event { date: day("2026-03-14") }]
+  expect log.ignored_columns == ["title, in full"]
+}
+
 test "a time is taken as it's written, whatever its zone" {
   zone = each("", "Z", "+11:00", " -0800", "+05", " +0000 UTC", "+01:00[Europe/Paris]")
   expect parse("2026-03-31T23:59:59.5{zone}").events
