@@ -153,6 +153,44 @@ test "each row is its own event, or the first that can't be read is refused by i
   expect first_bad_line is none and log.events == wanted
 }
 
+// How many of its four cells a row has. A row with none is a blank line.
+type CellCount = Int where 0 <= it <= 4
+
+// The name of a first column that isn't drawn.
+table Heading | written: Str {
+  blank       | ""
+  plain       | "mood"
+  inches      | "12\" or less"
+  quoted      | "\"Title; in \"\"full\"\", or\tshort\""
+}
+
+test "a log means the same with any separator, however short its rows are" (
+  counts: List<CellCount>,
+  own_heading: Heading?,
+  has_byte_order_mark: Bool,
+) {
+  separator = each(",", ";", "\t")
+  var text = if has_byte_order_mark { "\u{feff}" } else { "" }, wanted = List<Event>()
+
+  var indent = ""
+  if own_heading is some(heading) {
+    text.add("{[heading.written, "date", "kind", "size", "label"].join(separator)}\n")
+    indent = separator
+  }
+
+  for count in counts {
+    cells = ["2026-03-01", "film", "2", "\"Up; up, up\""]
+    text.add("{indent}{cells[..count].join(separator)}\n")
+    var event = Event { date: day("2026-03-01") }
+    if count >= 2 { event.kind = "film" }
+    if count >= 3 { event.size = 2 }
+    if count == 4 { event.label = "Up; up, up" }
+    if count >= 1 { wanted.push(event) }
+  }
+
+  expect parse(text).events == wanted
+}
+
 test "a damaged log is read or refused" (position: u16, new_byte: u8?) {
   var input = copy "date,kind,size,label\n2026-03-14T09:30Z,a,2.5,\"b, c\"\n".bytes
   index = Int(position) % input.size
