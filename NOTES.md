@@ -25,8 +25,10 @@ None.
 - A tongue starts above its date and runs to the right, by at most a sheet's width, so the foam is
   deepest a few days after the events that made it.
 - Rows may be in any order. Events at the same time keep their order, and time zones are ignored.
-- Cells are separated by commas, semicolons or tabs, whichever the first row has first. A header's
-  other columns are ignored, with a warning. A row that starts with a date is never a header.
+- Cells are separated by commas, semicolons or tabs, whichever comes first in the log. One that's
+  in quotes doesn't count, and nor does a tab at either end of a line.
+- A header's other columns are ignored, with a warning. A row that starts with a date is never a
+  header.
 - A line ends with LF, CR LF or CR, in any mix.
 - A quoted cell may have several lines. But if one of them has a date that stands by itself, as it
   would in a row, the quote is taken to be left open, and its row is refused. An open quote that

@@ -41,6 +41,7 @@ data Columns { date: Size, kind: Size?, size: Size?, label: Size?, count: Size }
 
 const default_columns = Columns { date: 0, kind: 1, size: 2, label: 3, count: 4 }
 const column_names: List<Text> = ["date", "kind", "size", "label"]
+const separators = ascii_set(",;\t")
 
 pub fn parse(written: Str) -> EventLog {
   claim if succeeds { is_in_order(result.events) }
@@ -86,12 +87,23 @@ fn with_plain_line_ends(text: Str) -> Text {
 
 // Only the first separator counts, so that rows added later can't change how earlier ones are read.
 fn separator_of(text: Str) -> csv.Separator {
-  first_row = text.trim_start().cut('\n').0
-  match first_row.bytes.first_where(byte => byte is ',' | ';' | '\t') {
-    some(';') => ';'
-    some('\t') => '\t'
-    else => ','
+  for line in text.trim_prefix("\u{feff}").split('\n') {
+    match after_quoted_cell(line.trim()).bytes.first_where(byte => separators.has(byte)) {
+      some(';') => return ';'
+      some('\t') => return '\t'
+      some(_) => return ','
+      none => {}
+    }
   }
+
+  ','
+}
+
+// What follows a line's first cell if that's quoted, and otherwise the whole line.
+fn after_quoted_cell(line: Str) -> Str {
+  var rest = line
+  while rest.strip_prefix("\"") is some(quoted) { rest = quoted.cut('"').1 else "" }
+  rest
 }
 
 // A quote that's left open runs on to the next quote, which can make valid CSV. What tells it from

@@ -64,7 +64,7 @@ test "a time is taken as it's written, whatever its zone" {
 
 test "cells after a time zone aren't mistaken for part of it" {
   row = "2026-03-14T09:30{each("Z", "+01:00")};novel;320".replace(";", each(";", "\t", " "))
-  expect parse("2026-03-01\n{row}") fails BadRow { line: 2, problem: :bad_date }
+  expect parse("2026-03-01,novel\n{row}") fails BadRow { line: 2, problem: :bad_date }
 }
 
 test "a first event whose kind or label is the word date isn't a header" {
