@@ -67,6 +67,15 @@ test "cells after a time zone aren't mistaken for part of it" {
   expect parse("2026-03-01,novel\n{row}") fails BadRow { line: 2, problem: :bad_date }
 }
 
+test "a kind in capitals, a label in brackets and PM aren't mistaken for a zone's name" {
+  row = each(
+    "2026-03-14T09:30Z\tFEED",
+    "2026-03-14T09:30+01:00[Europe/Paris];novel;320;[reread]",
+    "2026-03-14 09:30-10:15 PM",
+  )
+  expect parse("2026-03-01,novel\n{row}") fails BadRow { line: 2, problem: :bad_date }
+}
+
 test "a first event whose kind or label is the word date isn't a header" {
   expect parse("2026-03-14,date\n2026-03-15,film").events.map(event => event.kind)
     == ["date", "film"]
