@@ -76,6 +76,41 @@ test "a kind in capitals, a label in brackets and PM aren't mistaken for a zone'
   expect parse("2026-03-01,novel\n{row}") fails BadRow { line: 2, problem: :bad_date }
 }
 
+table Zone  | written: Str {
+  unsaid    | ""
+  utc       | "Z"
+  offset    | "-10:15"
+  lettered  | " +0000 UTC"
+  bracketed | "+01:00[Europe/Paris]"
+}
+
+// Cells, some of which look like the end of a zone.
+table Cell | written: Str {
+  word     | "novel"
+  capitals | "FEED"
+  number   | "320"
+  brackets | "[reread]"
+}
+
+test "cells are never taken for part of a date" (zone: Zone, first: Cell, others: List<Cell>) {
+  separators = [",", ";", "\t"]
+  (usual, stray) = (each(separators), each(separators))
+  cells = ([first] + others.first_items(2)).map(cell => cell.written).join(stray)
+  text = "2026-03-01{usual}a\n2026-03-14 09:30{zone.written}{stray}{cells}"
+  log = parse(text) catch refused {
+    expect refused.line == 2 and (stray != usual or refused.problem == :bad_size)
+    return
+  }
+
+  expect log.events[1].kind == first.written
+}
+
+test "a time on the twelve-hour clock is refused, whatever its zone" (zone: Zone) {
+  expect parse(
+    "2026-03-14 12:30{zone.written}{each("", " ")}{each("AM", "PM", "pm")}"
+  ) fails BadRow { line: 1, problem: :bad_date }
+}
+
 test "a first event whose kind or label is the word date isn't a header" {
   expect parse("2026-03-14,date\n2026-03-15,film").events.map(event => event.kind)
     == ["date", "film"]
