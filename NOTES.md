@@ -24,7 +24,8 @@ None.
   next month too. Until the first sheet is finished, its scale may change from run to run.
 - A tongue starts above its date and runs to the right, by at most a sheet's width, so the foam is
   deepest a few days after the events that made it.
-- Rows may be in any order. Events at the same time keep their order, and time zones are ignored.
+- Rows may be in any order. Events in the same minute keep their order, since seconds and time zones
+  are ignored. A time is on the 24-hour clock, and one with AM or PM is refused.
 - Cells are separated by commas, semicolons or tabs, whichever comes first in the log. One that's
   in quotes doesn't count, and nor does a tab at either end of a line.
 - A header's other columns are ignored, with a warning. A row that starts with a date is never a

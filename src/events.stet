@@ -159,6 +159,8 @@ fn one_line(text: Str) -> Text { text.words().list().join(" ") }
 
 // A time zone is ignored, since the time as it was written is the one that the writer lived.
 fn parse_date(cell: Str) -> (time.Date, MinuteOfDay)? {
+  if cell.find_in(separators) is not none { return none }  // The row has the wrong separator.
+
   date = try time.Date.parse(try cell.bytes.slice(0, 10))
   rest = cell.bytes[10..]
   if rest.is_empty() { return (date, 0) }
@@ -175,9 +177,10 @@ fn parse_date(cell: Str) -> (time.Date, MinuteOfDay)? {
 const offset_characters = ascii_set("Z+-:0123456789")
 
 // An offset, which may have a name after it, as in +0000 UTC or +01:00[Europe/Paris]. Anything else
-// may be the rest of a row that has the wrong separator.
+// may be more of the row, or the end of a span such as 09:30-10:15 PM.
 fn is_zone(text: [u8]) -> Bool {
   name = text[text.skip(0, offset_characters)..].trim()
+  if name.ends_with("AM") or name.ends_with("PM") { return false }
   name.all(byte => byte is 'A'..='Z') or (name.starts_with("[") and name.ends_with("]"))
 }
 
