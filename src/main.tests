@@ -130,6 +130,13 @@ test "a column that isn't drawn is pointed out" with scenarios {
   })
 }
 
+test "a column whose name is already taken is pointed out" with scenarios {
+  with_tool(() => {
+    expect run_command("-", input: "date,size,Size\n2026-01-01,1,300").stderr
+      == "volcano: ignoring the column \"size\", since an earlier one has that name\n"
+  })
+}
+
 test "a log that can't be drawn saves nothing" with scenarios {
   with_tool(() => {
     expect run_command("-", input: "") == refusal("the log has no events")
