@@ -41,6 +41,17 @@ test "a header names the columns, in any order" {
   expect log.ignored_columns == ["mood"]
 }
 
+type ColumnName = date | kind | size | label | mood
+
+test "each column of a header is either read or reported" (others: List<ColumnName>) {
+  names = ([ColumnName.date] + others).map(column => column.name)
+  log = parse("{names.join(",")}\n2026-03-14{",7".repeat(others.size)}")
+  event = log.events[0]
+  cells_read =
+    1 + [event.kind == "7", event.size == 7, event.label == "7"].count(is_read => is_read)
+  expect cells_read + log.ignored_columns.size == names.size
+}
+
 test "tabs separate cells too" {
   expect parse("2026-03-14\tleft, then right").events[0].kind == "left, then right"
 }
