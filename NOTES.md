@@ -28,8 +28,8 @@ None.
   are ignored. A time is on the 24-hour clock, and one with AM or PM is refused.
 - Cells are separated by commas, semicolons or tabs, whichever comes first in the log. One that's
   in quotes doesn't count, and nor does a tab at either end of a line.
-- A header's other columns are ignored, with a warning. A row that starts with a date is never a
-  header.
+- A header's other columns are ignored, with a warning, and so is one that repeats a name. A row that
+  starts with a date is never a header.
 - A line ends with LF, CR LF or CR, in any mix.
 - A quoted cell may have several lines. But if one of them has a date that stands by itself, as it
   would in a row, the quote is taken to be left open, and its row is refused. An open quote that

@@ -39,8 +39,12 @@ pub table Problem | message: Str {
 // Where each field is in a row.
 data Columns { date: Size, kind: Size?, size: Size?, label: Size?, count: Size }
 
+fn Columns.reads(self, at: Size) -> Bool {
+  at == @date or at == @kind or at == @size or at == @label
+}
+
 const default_columns = Columns { date: 0, kind: 1, size: 2, label: 3, count: 4 }
-const column_names: List<Text> = ["date", "kind", "size", "label"]
+pub const column_names: List<Text> = ["date", "kind", "size", "label"]
 const separators = ascii_set(",;\t")
 
 pub fn parse(written: Str) -> EventLog {
@@ -61,8 +65,11 @@ pub fn parse(written: Str) -> EventLog {
     if header is none and log.events.is_empty() {
       names = reader.row.map(cell => cell.trim().lower_ascii())
       header = columns_named(names)
-      if header is not none {
-        log.ignored_columns = names.filter(name => not column_names.has(name))
+      if header is some(columns) {
+        for at, name in names {
+          if not columns.reads(at) { log.ignored_columns.push(name) }
+        }
+
         continue
       }
     }

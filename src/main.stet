@@ -41,7 +41,13 @@ fn read_log(log: cli.FileOrDash) -> List<Event> {
   bytes = io.reader_or_stdin(log.path()).read_all()
   parsed = events.parse(bytes.utf8() else fail NotText {})
   for name in parsed.ignored_columns {
-    io.print_error("volcano: ignoring the column \"{name}\", which isn't date, kind, size or label")
+    reason = if events.column_names.has(name) {
+      "since an earlier one has that name"
+    } else {
+      "which isn't date, kind, size or label"
+    }
+
+    io.print_error("volcano: ignoring the column \"{name}\", {reason}")
   }
 
   parsed.events
