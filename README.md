@@ -12,7 +12,8 @@ the log itself in posters/invented/:
     out/volcano --invent feeds --seed 7 --sheets 12
 
 A log is CSV, with a date, a kind, a size and a label on each row. Only the date is needed, and it
-may have a time. A header row can name those four columns in any order.
+may have a time. A header row can name those four columns in any order. Write sizes as 1200 or 2.5,
+since a comma ends the cell.
 
     cat > books.csv <<END
     2026-01-03,novel,320,Emma
@@ -24,13 +25,14 @@ may have a time. A header row can name those four columns in any order.
 
 The first command saves posters/sheet-001.svg and sheet-002.svg. Run it again next month, with the
 same options, and it says which sheets are new, redrawn or unchanged. Print them without margins,
-and hang them edge to edge with their bottoms level.
+and hang them edge to edge with their bottoms level. If the log starts after the 15th, the first
+sheet takes in the next month too, so don't print it until that's over.
 
 | Option | |
 |-|-|
 | `--out FOLDER` | Where to save the sheets. |
 | `--sheets N` | How many to save. Use it to carry on through months with nothing logged. |
-| `--spoon SIZE` | The size that makes a 12 mm square of foam. By default it suits the first sheet. A later month that's several times as busy gets taller paper, which a larger spoon avoids. |
+| `--spoon SIZE` | The size that makes a 12 mm square of foam. By default it suits the first sheet. A later month that's several times as busy gets taller paper. A larger spoon avoids that, but it redraws every sheet, and those won't join any that you've printed. |
 
 It exits with 1 for a log that it can't draw, and with 2 for a wrong option or trouble with a file.
 
@@ -41,8 +43,8 @@ of the claims are in src/promises.stet.
   to a sheet's last day, that sheet's numbers are the same, with the same `--spoon` or with none.
 - Sheets join. The foam enters a sheet at the very height at which it left the one before, and each
   tongue that runs over the edge is on the next sheet too, with the same shape.
-- Each event that was read has one tongue, on its own month's sheet, and a place for its flag. The
-  tongue starts at the event's date and time.
+- Each event that was read has one tongue, which starts at its date and time on its own month's
+  sheet. A sheet has as many flags as events, but where they stand is only tested.
 - A tongue's area is in proportion to its event's size, to the nearest 0.0009 mm², at one scale for
   all of the sheets.
 - No tongue overlaps another. That there's no gap is proved of a single pour, and only tested of a
@@ -51,7 +53,7 @@ of the claims are in src/promises.stet.
   out with room for its highest point.
 
 The proofs begin once the log has been read and sorted, and stop before a sheet is drawn as SVG.
-They don't say that the program finishes without a crash.
+They don't say that a sound log is accepted, or that the program finishes without a crash.
 
 ## What's only tested
 - That the SVG shows those numbers. Tests read the files back, and measure the tongues' areas,
@@ -63,8 +65,14 @@ They don't say that the program finishes without a crash.
 - That a sheet from an earlier version joins the next from this one. Four joins are on record.
 - That the command saves each sheet under its own name, and that later rows don't change a byte of
   a finished file. The compiler does check that drawing reads no clock, file or setting.
-- That each row of the log becomes the right event, or is refused by its line.
+- That each row of the log becomes the right event, or is refused by its line. Generated logs try
+  each separator, short rows, quotes that are left open and repeated columns.
 - That the spoon suits the first sheet, the shape of the scallops, the scenery and the debris.
 
-Flags start to overlap at several hundred events a month. A log of 300,000 events over five years
-takes about ten seconds, and makes sheets of 18 MB each.
+## Limits
+There's room for the flags of about 300 events that are spread over a month. They can overlap at 40
+on one day, and at fewer where the foam comes near the top of the paper.
+
+A log of 300,000 events over five years takes about ten seconds, and makes sheets of 18 MB each. A
+month that dwarfs the first costs far more: 20,000 events after a month with one take over 3 GB of
+memory.
