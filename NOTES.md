@@ -1,7 +1,22 @@
 # Notes
 
 ## Open questions about the spec
-None.
+- **Should a first sheet ever cover two months?** One that starts after the 15th does, so that a few
+  days don't set the scale. Someone who starts on 20 January and prints on 1 February will find that
+  sheet redrawn. It could end with its own month, but such logs' printed sheets would stop joining.
+- **Is `2026-01-03,steps,10,432` a size of 10,432?** It's read, with no warning, as a size of 10 and
+  the label 432, just as `film,1,300` has to be. It could warn of a label that starts with three
+  digits, or ask for quotes round one.
+- **What should happen when there's no room for a flag?** It's stuck over the others, with no
+  warning, so a label can be hidden in print. That can start at 40 events on one day. The paper
+  could grow for flags as it does for foam, which would redraw crowded sheets once.
+- **Should it ask before it replaces a file?** It doesn't. Rows that were added to invented.csv are
+  lost at the next run with no log, and two logs with one `--out` overwrite each other's sheets.
+  Sheets past the log's end stay, so 2062 typed for 2026 leaves over 400 of them. It could refuse to
+  replace what it didn't write, and name the sheets that are left over.
+- **How many kinds need colours that can be told apart?** The first ten are chosen by hand. From the
+  32nd on, each is almost the same as an earlier one. An é that's typed as e and an accent also makes
+  a kind of its own. Changing either would change colours at the joins of printed sheets.
 
 ## Rules that must always hold
 1. My sheets join exactly: the foam leaves one at the very heights at which it enters the next.
@@ -34,6 +49,7 @@ None.
 - A quoted cell may have several lines. But if one of them has a date that stands by itself, as it
   would in a row, the quote is taken to be left open, and its row is refused. An open quote that
   takes in no readable date can't be told from a long label.
+- With no header, all that follows the size is the label, so a separator in it needs no quotes.
 - A missing kind is "event", a missing size is 1, and a missing label is the kind. Sizes are kept
   to six decimal places. A size of 0 gets a flag and no foam, and a negative one is refused.
 - An event of more than 6,250,000 spoonfuls is refused, before anything is saved.
