@@ -44,6 +44,26 @@ pub fn sheets_of(log: [Event], count: Size? = none, spoon: Spoon? = none) -> Lis
   sheets
 }
 
+// A busy week, which carries off the head teacher and more, with long titles and short ones.
+pub const reading_week: Str = """
+  2026-01-02,novel,320,Emma
+  2026-01-12,novel,1200,The Count of Monte Cristo
+  2026-01-12,comic,296,Maus
+  2026-01-13,novel,600,Wuthering Heights
+  2026-01-13,novel,880,Middlemarch
+  2026-01-14,poetry,90,Ariel
+  2026-01-15,novel,400,Persuasion
+  2026-01-16,novel,500,It
+  """
+
+// Labels that make the narrowest flags, the widest, and some between.
+pub table Label | text: Str {
+  narrow        | "i"
+  usual         | "Flat white"
+  long          | "The Life and Opinions of Tristram Shandy"
+  widest        | "火山火山火山火山火山火山"
+}
+
 // A log that starts on any day, and the spoon that its owner chose, if any.
 pub data Diary { start: time.Date, first: Step, steps: List<Step>, spoon: SpoonChoice }
 

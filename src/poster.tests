@@ -1,7 +1,7 @@
 // These tests measure the SVG files themselves, as a person with a ruler would.
 import time
 import ./events { Event }
-import ./helpers { Diary, Step, day, log_of, sheets_of }
+import ./helpers { Diary, Label, Step, day, log_of, reading_week, sheets_of }
 import ./ruler { Point, Shape, shapes_of }
 
 // The pale outline of a tongue, then its coloured body, and then its dots.
@@ -180,6 +180,35 @@ test "on the paper, a flag's toothpick stands in its own tongue" (diary: Diary) 
       expect hoist.x == foot.x and foot.height < hoist.height <= tip.height
     }
   }
+}
+
+// Each line is between the band and the notch, with room for its tallest and deepest letters.
+fn expect_lettering_within_cloths(shapes: [Shape]) {
+  for flag in ruler.flags_of(shapes) {
+    (cloth, band, notch) = (flag.cloth.bounds(), flag.band.bounds(), flag.cloth.corners()[2].x)
+    expect not flag.lines.is_empty()
+    for line in flag.lines {
+      (x, y, size) = (line.number("x"), line.number("y"), line.number("font-size"))
+      first = line.point(x, y + size / 4.0)
+      last = line.point(x + line.number("textLength"), y - size)
+      expect min(band.right, notch) <= first.x < last.x <= max(band.left, notch)
+      expect cloth.low <= first.height and last.height <= cloth.high
+    }
+  }
+}
+
+test "a long title and a short one are both lettered within their flags" {
+  expect_lettering_within_cloths(shapes_of(draw(sheets_of(events.parse(reading_week).events)[0])))
+}
+
+test "a flag's lettering lies within its cloth, whatever the flag's size" {
+  count = each(4, 28, 56, 112, 308)
+  log = List.filled_by(count, at => Event {
+    date: day("2026-02-01").with_day(1 + at * 28 / count),
+    label: Label.all[at % 4].text,
+  })
+
+  expect_lettering_within_cloths(shapes_of(draw(sheets_of(log_of([]) + log)[1])))
 }
 
 test "a tongue that crosses a join has the same outline in both files" {

@@ -156,6 +156,31 @@ pub fn Shape.spans(self) -> Map<Int, Span> {
   spans
 }
 
+// An upright rectangle, measured as a Point is.
+pub data Bounds { left: Int, low: Int, right: Int, high: Int }
+
+pub fn Shape.bounds(self) -> Bounds {
+  points = @corners()
+  (xs, heights) =
+    (points.map(point => point.x).sorted(), points.map(point => point.height).sorted())
+  Bounds { left: xs[0], low: heights[0], right: xs[xs.size - 1], high: heights[heights.size - 1] }
+}
+
+// A flag's cloth, the band round its toothpick and its lines of lettering.
+pub data Flag { cloth: Shape, band: Shape, lines: List<Shape> }
+
+pub fn flags_of(shapes: [Shape]) -> List<Flag> {
+  var flags = List<Flag>()
+  for at, shape in shapes {
+    if shape.tag != "title" { continue }
+    count = shapes[at + 3..].find_where(next => next.tag != "text") else panic("a heading follows")
+    lines = copy shapes[at + 3..at + 3 + count]
+    flags.push(Flag { cloth: shapes[at + 1], band: shapes[at + 2], lines })
+  }
+
+  flags
+}
+
 test "the ruler follows fills and transforms" {
   shapes = shapes_of(
     `<g fill='red' transform='translate(1 860) scale(1 -.5)'><path d="M0 0l2 8 2 -8z"/></g><path/>`
