@@ -2,7 +2,7 @@
 import time
 import ./events { Event }
 import ./helpers { Diary, Label, Step, day, log_of, reading_week, sheets_of }
-import ./ruler { Point, Shape, shapes_of }
+import ./ruler { Bounds, Point, Shape, shapes_of }
 
 // The pale outline of a tongue, then its coloured body, and then its dots.
 fn tongue_shapes(shapes: [Shape], number: Int) -> List<Shape> {
@@ -209,6 +209,37 @@ test "a flag's lettering lies within its cloth, whatever the flag's size" {
   })
 
   expect_lettering_within_cloths(shapes_of(draw(sheets_of(log_of([]) + log)[1])))
+}
+
+// Where the head teacher, the rest of the debris, the cat and the young scientist are.
+fn kept_clear(sheet: Sheet) -> List<Bounds> {
+  fixtures = scenery.keep_clear(sheet.index)
+  patches = fixtures + Debris.new(sheet, -extra_height(sheet.surface), fixtures).patches()
+  patches.map(patch => Bounds {
+    left: patch.left * 100,
+    low: (860 - patch.bottom) * 100,
+    right: patch.right * 100,
+    high: (860 - patch.top) * 100,
+  })
+}
+
+fn expect_flags_off_debris(sheet: Sheet, shapes: [Shape]) {
+  things = kept_clear(sheet)
+  for flag in ruler.flags_of(shapes) {
+    hoist = flag.band.bounds()
+    cloth = Bounds { ..flag.cloth.bounds(), high: hoist.high }  // Its tip curls up a little.
+    expect not things.any(thing => thing.overlaps(cloth))
+  }
+}
+
+test "a busy week's flags keep off the chairs and rosettes that it carries" {
+  sheet = sheets_of(events.parse(reading_week).events)[0]
+  expect kept_clear(sheet).size == 7
+  expect_flags_off_debris(sheet, shapes_of(draw(sheet)))
+}
+
+test "on the paper, flags keep off the debris and the cat" (diary: Diary) {
+  for sheet in diary.sheets(12) { expect_flags_off_debris(sheet, shapes_of(draw(sheet))) }
 }
 
 test "a tongue that crosses a join has the same outline in both files" {

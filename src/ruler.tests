@@ -166,6 +166,11 @@ pub fn Shape.bounds(self) -> Bounds {
   Bounds { left: xs[0], low: heights[0], right: xs[xs.size - 1], high: heights[heights.size - 1] }
 }
 
+pub fn Bounds.overlaps(self, other: Bounds) -> Bool {
+  max(@left, other.left) < min(@right, other.right)
+    and max(@low, other.low) < min(@high, other.high)
+}
+
 // A flag's cloth, the band round its toothpick and its lines of lettering.
 pub data Flag { cloth: Shape, band: Shape, lines: List<Shape> }
 
