@@ -56,6 +56,24 @@ pub const reading_week: Str = """
   2026-01-16,novel,500,It
   """
 
+// Sixty goals on one day, which make a tower with the head teacher on top.
+pub fn cup_goals() -> Text {
+  league = ["01", "04", "08", "15", "22"].map(date => "2026-01-{date},league,1,Home match\n")
+  league.join("") + List.filled_by(60, at => "2026-01-10,cup,1,Cup goal {at + 1}\n").join("")
+}
+
+// One a day in January, and then five a day, which heap up nearly to the heading.
+pub fn coffees() -> Text {
+  var log = ""
+  for date in day("2026-01-01").through(day("2026-02-28")) {
+    for cup in 0..(if date.month == 1 { 1 } else { 5 }) {
+      log.add("{date} {(8 + 2 * cup).zero_pad(2)}:00,coffee,1,Flat white\n")
+    }
+  }
+
+  log
+}
+
 // Labels that make the narrowest flags, the widest, and some between.
 pub table Label | text: Str {
   narrow        | "i"

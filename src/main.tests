@@ -1,6 +1,6 @@
 // These tests run the real main on a simulated machine.
 import server/scenarios { CommandResult, read_file, run_command, write_file }
-import ./helpers { Diary, Step }
+import ./helpers { Diary, Step, coffees, cup_goals }
 import ./ruler
 
 const books = "2026-01-03,novel,320,Emma\n2026-01-28,comic,90,Maus\n2026-02-10,novel,200,Kim\n"
@@ -120,6 +120,26 @@ test "a larger spoon brings a tall sheet back to size" with scenarios {
   with_tool(() => {
     expect run_command("books.csv --spoon 0.5").stdout.contains("taller")
     expect not run_command("books.csv --spoon 50").stdout.contains("taller")
+  })
+}
+
+test "no flag is covered after sixty goals on one day" with scenarios {
+  with_tool(() => {
+    expect run_command("-", input: cup_goals())
+      == CommandResult { stdout: "posters/sheet-001.svg: January 2026, 65 events (new)\n" }
+    expect ruler.covered_flags(ruler.shapes_of(saved_sheet(0))) == 0
+  })
+}
+
+test "no flag is covered where the foam comes near the top of the paper" with scenarios {
+  with_tool(() => {
+    stdout = """
+      posters/sheet-001.svg: January 2026, 31 events (new)
+      posters/sheet-002.svg: February 2026, 140 events (new)
+
+      """
+    expect run_command("-", input: coffees()) == CommandResult { stdout }
+    expect ruler.covered_flags(ruler.shapes_of(saved_sheet(1))) == 0
   })
 }
 

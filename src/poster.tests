@@ -1,7 +1,7 @@
 // These tests measure the SVG files themselves, as a person with a ruler would.
 import time
 import ./events { Event }
-import ./helpers { Diary, Label, Step, day, log_of, reading_week, sheets_of }
+import ./helpers { Diary, Label, Step, cup_goals, day, log_of, reading_week, sheets_of }
 import ./ruler { Bounds, Point, Shape, shapes_of }
 
 // The pale outline of a tongue, then its coloured body, and then its dots.
@@ -235,6 +235,11 @@ fn expect_flags_off_debris(sheet: Sheet, shapes: [Shape]) {
 test "a busy week's flags keep off the chairs and rosettes that it carries" {
   sheet = sheets_of(events.parse(reading_week).events)[0]
   expect kept_clear(sheet).size == 7
+  expect_flags_off_debris(sheet, shapes_of(draw(sheet)))
+}
+
+test "sixty goals on one day don't hide the head teacher" {
+  sheet = sheets_of(events.parse(cup_goals()).events)[0]
   expect_flags_off_debris(sheet, shapes_of(draw(sheet)))
 }
 

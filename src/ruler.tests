@@ -186,6 +186,17 @@ pub fn flags_of(shapes: [Shape]) -> List<Flag> {
   flags
 }
 
+// How many flags have one that's stuck on later over some part of them.
+pub fn covered_flags(shapes: [Shape]) -> Int {
+  cloths = flags_of(shapes).map(flag => flag.cloth.bounds())
+  var count = 0
+  for at, cloth in cloths {
+    if cloths[at + 1..].any(later => later.overlaps(cloth)) { count += 1 }
+  }
+
+  count
+}
+
 test "the ruler follows fills and transforms" {
   shapes = shapes_of(
     `<g fill='red' transform='translate(1 860) scale(1 -.5)'><path d="M0 0l2 8 2 -8z"/></g><path/>`
