@@ -82,6 +82,39 @@ pub table Label | text: Str {
   widest        | "火山火山火山火山火山火山"
 }
 
+// A February of up to 400 events, in a few bunches. If January has set the scale, it may need far
+// taller paper.
+pub data Crowd { first: Bunch, others: List<Bunch>, follows_january: Bool, spoon: SpoonChoice }
+
+pub data Bunch { day: FebruaryDay, is_spread: Bool, throng: Throng, size: u8, label: Label }
+pub type FebruaryDay = Int where 1 <= it <= 28
+
+pub table Throng | count: Int {
+  one            | 1
+  dozen          | 12
+  sixty          | 60
+  hundreds       | 250
+  most           | 400
+}
+
+// A bunch that's spread runs on to the end of the month.
+fn Bunch.events(self) -> List<Event> {
+  days = if @is_spread { 29 - @day } else { 1 }
+  List.filled_by(@throng.count, at => Event {
+    date: day("2026-02-01").with_day(@day + at * days / @throng.count),
+    size: Amount.units(Int(@size) * 1_000_000),
+    label: @label.text,
+  })
+}
+
+pub fn Crowd.sheet(self) -> Sheet {
+  bunched = (@others.first_items(3) + [@first]).flat_map(bunch => bunch.events())
+  february = bunched.first_items(400).sorted_by(event => event.date)
+  log = if @follows_january { log_of([]) + february } else { february }
+  sheets = sheets_of(log, spoon: @spoon.size)
+  sheets[sheets.size - 1]
+}
+
 // A log that starts on any day, and the spoon that its owner chose, if any.
 pub data Diary { start: time.Date, first: Step, steps: List<Step>, spoon: SpoonChoice }
 

@@ -1,7 +1,9 @@
 // These tests measure the SVG files themselves, as a person with a ruler would.
 import time
 import ./events { Event }
-import ./helpers { Diary, Label, Step, cup_goals, day, log_of, reading_week, sheets_of }
+import ./helpers {
+  Bunch, Crowd, Diary, Label, Step, cup_goals, day, log_of, reading_week, sheets_of,
+}
 import ./ruler { Bounds, Point, Shape, shapes_of }
 
 // The pale outline of a tongue, then its coloured body, and then its dots.
@@ -245,6 +247,43 @@ test "sixty goals on one day don't hide the head teacher" {
 
 test "on the paper, flags keep off the debris and the cat" (diary: Diary) {
   for sheet in diary.sheets(12) { expect_flags_off_debris(sheet, shapes_of(draw(sheet))) }
+}
+
+// Every event's flag can be read, and can be followed down its toothpick to its own tongue.
+fn expect_flags_in_full_view(sheet: Sheet) {
+  shapes = shapes_of(draw(sheet))
+  expect ruler.covered_flags(shapes) == 0
+  expect_flags_off_debris(sheet, shapes)
+  expect_lettering_within_cloths(shapes)
+
+  flags = ruler.flags_of(shapes)
+  picks = shapes.filter(shape => shape.get("id").starts_with("pick-"))
+  expect flags.size == picks.size == sheet.poured.size
+
+  heading = shapes[0].point(0.0, ruler.numbers_in(shapes[0].get("viewBox"))[1] + 108.0).height
+  for at, piece in sheet.poured {
+    (cloth, band) = (flags[at].cloth.bounds(), flags[at].band.bounds())
+    expect 0 < cloth.left and cloth.right < 140_000 and 0 <= cloth.low and band.high <= heading
+    expect flags[at].lines.all(line => line.number("font-size") >= 6.0)
+
+    [foot, tip] = picks[at].corners()[..] else panic("a toothpick is one line")
+    tongue = outline_of(shapes, piece.number).spans()[foot.x / 100]
+    expect tongue.low <= foot.height < tongue.high + 100
+    expect tip.x == flags[at].band.corners()[0].x and band.low < tip.height <= band.high + 300
+  }
+}
+
+test "up to 400 flags are all in full view, however they're bunched" (crowd: Crowd) {
+  set_time_limit(120s)
+  expect_flags_in_full_view(crowd.sheet())
+}
+
+test "400 of the widest flags are in full view, at either edge and on any paper" {
+  set_time_limit(120s)
+  (day, is_spread) = each((1, false), (28, false), (1, true))
+  first = Bunch { day, is_spread, throng: :most, size: each(u8(0), 3, 255), label: :widest }
+  crowd = Crowd { first, others: [], follows_january: each(false, true), spoon: :automatic }
+  expect_flags_in_full_view(crowd.sheet())
 }
 
 test "a tongue that crosses a join has the same outline in both files" {
