@@ -1,6 +1,8 @@
 // These tests run the real main on a simulated machine.
+import codec
+import sha256
 import server/scenarios { CommandResult, read_file, run_command, write_file }
-import ./helpers { Diary, Step, coffees, cup_goals }
+import ./helpers { Diary, Step, coffees, cup_goals, reading_week }
 import ./ruler
 
 const books = "2026-01-03,novel,320,Emma\n2026-01-28,comic,90,Maus\n2026-02-10,novel,200,Kim\n"
@@ -267,6 +269,21 @@ test "a sheet that was printed by an earlier version still joins the next" with 
     write_file("readme.csv", readme_books)
     expect foam_at(run_command("{options} --print {number}").stdout, 1400) == printed
     expect foam_at(run_command("{options} --print {number + 1}").stdout, 0) == printed
+  })
+}
+
+// The start of each sheet's SHA-256, from before a toothpick could lean. The last has only just
+// room for its flags.
+test "a sheet with room above the foam for all of its flags keeps every byte" with scenarios {
+  (options, log, printed) = each(
+    ("-", Text(reading_week), "c662f5034c48edb5"),
+    ("-", coffees(), "3c7c0433ae9fadfd"),
+    ("--invent feeds", "", "678de9302990ea8b"),
+    ("-", cup_goals().lines()[..35].join("\n"), "a1a158c3af1367ee"),
+  )
+  with_tool(() => {
+    svg = run_command("{options} --print 1", input: log).stdout
+    expect codec.hex(sha256.sha256(svg)[..8]) == printed
   })
 }
 
