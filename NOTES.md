@@ -7,9 +7,6 @@
 - **Is `2026-01-03,steps,10,432` a size of 10,432?** It's read, with no warning, as a size of 10 and
   the label 432, just as `film,1,300` has to be. It could warn of a label that starts with three
   digits, or ask for quotes round one.
-- **What should happen when there's no room for a flag?** It's stuck over the others, with no
-  warning, so a label can be hidden in print. That can start at 40 events on one day. The paper
-  could grow for flags as it does for foam, which would redraw crowded sheets once.
 - **Should it ask before it replaces a file?** It doesn't. Rows that were added to invented.csv are
   lost at the next run with no log, and two logs with one `--out` overwrite each other's sheets.
   Sheets past the log's end stay, so 2062 typed for 2026 leaves over 400 of them. It could refuse to
@@ -29,6 +26,7 @@
 6. A sheet's foam is sharp whether I open it by itself or see it in a page, at its own size or
    enlarged, on ordinary or taller paper.
 7. A sheet that I printed with an earlier version joins exactly to the next one printed with this.
+8. On a sheet of up to 400 events, however they're bunched, no flag covers another.
 
 ## Other rules
 - A sheet is a calendar month. It counts as finished once its month is over.
@@ -54,6 +52,12 @@
   to six decimal places. A size of 0 gets a flag and no foam, and a negative one is refused.
 - An event of more than 6,250,000 spoonfuls is refused, before anything is saved.
 - Kinds get their colours in the order that they first appear. Spelling and case tell them apart.
+- On a sheet of up to 400 events, flags also keep off the head teacher, the cat and the debris. A
+  toothpick stands in its own tongue, and its flag stays between the heading and the floor, with its
+  lettering inside its cloth. Letters are never smaller than 1.8 mm.
+- Flags shrink until they all have room straight above the foam. If even the smallest don't, they go
+  back to the largest size that fits, and those with no room lean, or fly in front of the foam where
+  there's no sky near. A toothpick may cross the debris.
 - A long label is cut short on its flag, and shown in full when the pointer rests on it.
 - The head teacher and the debris need deep foam, and the cat needs about four days of dribble.
 - An invented log always starts on 1 September 2026, so asking for more sheets continues it.

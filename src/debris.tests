@@ -1,5 +1,5 @@
 import ./events { Event }
-import ./helpers { Step, day, log_of, sheets_of }
+import ./helpers { Diary, Step, day, log_of, sheets_of }
 import ./poster
 import ./ruler
 
@@ -40,5 +40,15 @@ test "on the paper, each floating thing meets the foam" {
     expect origins.any(origin => {
       origin.x == floater.x * 100 and lowest <= origin.height < sheet.surface[floater.x] + 100
     })
+  }
+}
+
+// flags.tests relies on this, to show that there's room for 400 flags.
+test "the debris and the cat take a limited room" (diary: Diary) {
+  for sheet in diary.sheets(12) {
+    sizes =
+      debris_on(sheet).patches().map(patch => (patch.right - patch.left, patch.bottom - patch.top))
+    expect sizes.size <= 7 and sizes.all(((width, height)) => width <= 220 and height <= 166)
+    expect sizes.count(((width, height)) => width > 118 or height > 98) <= 2
   }
 }

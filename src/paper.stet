@@ -15,6 +15,9 @@ pub type Column = Int where 0 <= it < width
 // The heading takes this much from the top of the paper.
 pub const heading_height = 108
 
+// Flags keep this far from a sheet's left and right edges.
+pub const edge_margin = 6
+
 // A rectangle on a sheet, with y running down the page.
 pub data Patch { left: Int, top: Int, right: Int, bottom: Int }
 
