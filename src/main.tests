@@ -145,6 +145,18 @@ test "no flag is covered where the foam comes near the top of the paper" with sc
   })
 }
 
+fn crowd_warning(number: Int) -> Text {
+  "volcano: sheet {number} has so many events that some flags cover each other\n"
+}
+
+test "a sheet that's so full that flags cover each other is pointed out" with scenarios {
+  with_tool(() => {
+    stdout = "posters/sheet-001.svg: January 2026, 401 events (new)\n"
+    expect run_command("-", input: "2026-01-10,cup,1,Cup goal\n".repeat(401))
+      == CommandResult { stdout, stderr: crowd_warning(1) }
+  })
+}
+
 test "a column that isn't drawn is pointed out" with scenarios {
   with_tool(() => {
     expect run_command("-", input: "date,pages\n2026-01-01,300").stderr
