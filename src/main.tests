@@ -157,6 +157,37 @@ test "a sheet that's so full that flags cover each other is pointed out" with sc
   })
 }
 
+// How many events a month has, and over how many days.
+table Month | count: Int | days: Int {
+  quiet     | 1          | 1
+  bunched   | 80         | 1
+  busy      | 420        | 28
+  swamped   | 420        | 1
+}
+
+test "I'm told once of each sheet that has a covered flag, and of no other" (months: [Month; 2])
+    with scenarios {
+  set_time_limit(120s)
+  var log = ""
+  for at, month in months {
+    for event in 0..month.count {
+      log.add("2026-0{at + 1}-{(1 + event * month.days / month.count).zero_pad(2)},a,1,Goal\n")
+    }
+  }
+
+  with_tool(() => {
+    saving = run_command("- --spoon 10", input: log)
+    warnings = List.filled_by(2, at => {
+      is_covered = ruler.covered_flags(ruler.shapes_of(saved_sheet(at))) > 0
+      if is_covered { crowd_warning(at + 1) } else { "" }
+    })
+
+    expect saving.exit_code == 0 and saving.stderr == warnings.join("")
+    expect run_command("- --spoon 10 --print 2", input: log)
+      == CommandResult { stdout: saved_sheet(1), stderr: warnings[1] }
+  })
+}
+
 test "a column that isn't drawn is pointed out" with scenarios {
   with_tool(() => {
     expect run_command("-", input: "date,pages\n2026-01-01,300").stderr

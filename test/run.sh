@@ -15,3 +15,6 @@ code=0
 "$PROGRAM" missing.csv 2> err || code=$?
 test "$code" = 2
 grep -q 'no such file or folder' err
+
+yes '2026-01-10,cup,1,i' | head -n 6000 | "$PROGRAM" - --out crowded 2> err
+test "$(cat err)" = 'volcano: sheet 1 has so many events that some flags cover each other'
