@@ -26,7 +26,8 @@
 6. A sheet's foam is sharp whether I open it by itself or see it in a page, at its own size or
    enlarged, on ordinary or taller paper.
 7. A sheet that I printed with an earlier version joins exactly to the next one printed with this.
-8. On a sheet of up to 400 events, however they're bunched, no flag covers another.
+8. On a sheet of up to 400 events, however they're bunched, no flag covers another. On a fuller
+   one I'm told if any does.
 
 ## Other rules
 - A sheet is a calendar month. It counts as finished once its month is over.
@@ -58,6 +59,7 @@
 - Flags shrink until they all have room straight above the foam. If even the smallest don't, they go
   back to the largest size that fits, and those with no room lean, or fly in front of the foam where
   there's no sky near. A toothpick may cross the debris.
+- On a sheet of over 400 events nothing leans, and a flag with no room is stuck over the others.
 - A long label is cut short on its flag, and shown in full when the pointer rests on it.
 - The head teacher and the debris need deep foam, and the cat needs about four days of dribble.
 - An invented log always starts on 1 September 2026, so asking for more sheets continues it.

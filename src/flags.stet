@@ -48,8 +48,10 @@ const sharing_cost = 150
 // Flying in front of the foam hides a little of it.
 const hiding_cost = 250
 
+pub data Drawing { picture: Html, has_covered_flag: Bool }
+
 // `top` is the top of the paper, and the flags keep off the `obstacles`.
-pub fn draw(sheet: Sheet, top: Int, obstacles: [Patch]) -> Html {
+pub fn draw(sheet: Sheet, top: Int, obstacles: [Patch]) -> Drawing {
   Planting { style, flags } = plant(sheet, top, obstacles)
   var picks = List<Html>(), cloths = List<Html>()
   for at, flag in flags {
@@ -57,7 +59,15 @@ pub fn draw(sheet: Sheet, top: Int, obstacles: [Patch]) -> Html {
     cloths.push(draw_cloth(flag, sheet.poured[at], style))
   }
 
-  craft.raised("{picks}{cloths}")
+  Drawing { picture: craft.raised("{picks}{cloths}"), has_covered_flag: is_any_covered(flags) }
+}
+
+fn is_any_covered(flags: [Flag]) -> Bool {
+  for at, flag in flags {
+    if flags[..at].any(earlier => earlier.cloth.overlaps(flag.cloth)) { return true }
+  }
+
+  false
 }
 
 // Uses the largest flags that all find room, and only lets them lean if no size has room upright.

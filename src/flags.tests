@@ -47,13 +47,13 @@ test "flags don't overlap, even on a month of baby feeds" {
 test "on a sheet that's too full, every event still has its flag" {
   sheet = sheets_of(List.filled(401, Event { date: day("2026-01-01"), label: "a long label" }))[0]
   expect_well_planted(sheet)
-  expect draw(sheet, -poster.extra_height(sheet.surface), []).text().count("<title>") == 401
+  expect draw(sheet, -poster.extra_height(sheet.surface), []).picture.text().count("<title>") == 401
 }
 
 test "a label is written as text, and a blank one is the kind" {
   date = day("2026-01-01")
   log = [Event { date, label: "<Tom & Jerry>\u{1}" }, Event { date, kind: "nap", size: 2.5 }]
-  svg = poster.draw(sheets_of(log)[0])
+  svg = poster.draw(sheets_of(log)[0]).svg
   expect svg.contains(">&lt;Tom &amp; Jerry&gt;\u{fffd}</text>")
   expect svg.contains(">nap</text>") and svg.contains(">1 Jan · 2.5</text>")
 }

@@ -3,9 +3,9 @@ import cli
 import io
 import system
 import ./events { BadRow, Event }
-import ./flow { Eruption, Refusal }
+import ./flow { Eruption, Refusal, Sheet }
 import ./invent
-import ./poster
+import ./poster { Poster }
 import ./scale { Spoon }
 
 // Turns a dated log into cut-paper posters of a science fair eruption, a sheet for each month.
@@ -37,6 +37,8 @@ Options is cli.Cli {
 
 type Count = Int where 1 <= it <= 120_000  // There are no more months than this.
 
+fn warn(message: Str) { io.print_error("volcano: {message}") }
+
 fn read_log(log: cli.FileOrDash) -> List<Event> {
   bytes = io.reader_or_stdin(log.path()).read_all()
   parsed = events.parse(bytes.utf8() else fail NotText {})
@@ -47,7 +49,7 @@ fn read_log(log: cli.FileOrDash) -> List<Event> {
       "which isn't date, kind, size or label"
     }
 
-    io.print_error("volcano: ignoring the column \"{name}\", {reason}")
+    warn("ignoring the column \"{name}\", {reason}")
   }
 
   parsed.events
@@ -55,9 +57,18 @@ fn read_log(log: cli.FileOrDash) -> List<Event> {
 
 type NotText {}
 
+fn draw_sheet(sheet: Sheet, title: Str) -> Text {
+  Poster { svg, has_covered_flag } = poster.draw(sheet, title)
+  if has_covered_flag {
+    warn("sheet {sheet.index + 1} has so many events that some flags cover each other")
+  }
+
+  svg
+}
+
 fn print_sheet(eruption: Eruption, number: Count, title: Str) {
   eruption.each_sheet(number, sheet => {
-    if sheet.index == number - 1 { io.write_stdout(poster.draw(sheet, title)) }
+    if sheet.index == number - 1 { io.write_stdout(draw_sheet(sheet, title)) }
   })
 }
 
@@ -65,7 +76,7 @@ fn save_sheets(eruption: Eruption, count: Size, folder: Path, title: Str) {
   eruption.each_sheet(count, sheet => {
     if sheet.index == 0 { io.make_folders(folder) }
     name = "sheet-{(sheet.index + 1).zero_pad(3)}.svg"
-    outcome = save_if_changed("{folder}/{name}", poster.draw(sheet, title))
+    outcome = save_if_changed("{folder}/{name}", draw_sheet(sheet, title))
     tally = sheet.poured.size.with_noun("event", "events")
     taller = if poster.extra_height(sheet.surface) > 0 { ", on taller paper" } else { "" }
     Console.print("{folder}/{name}: {sheet.period.title()}, {tally}{taller} ({outcome.name})")

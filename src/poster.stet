@@ -26,34 +26,41 @@ pub fn extra_height(surface: [Int]) -> Size {
   max(peak.ceil_div(foam.per_unit) + headroom - paper.floor, 0).round_up(strip)
 }
 
-fn layers(sheet: Sheet, top: Int, title: Str) -> List<Html> {
+pub data Poster { svg: Text, has_covered_flag: Bool }
+
+// Also says whether any flag covers another.
+fn layers(sheet: Sheet, top: Int, title: Str) -> (List<Html>, Bool) {
   fixtures = scenery.keep_clear(sheet.index)
   debris = Debris.new(sheet, top, fixtures)
-  [
+  labels = flags.draw(sheet, top, fixtures + debris.patches())
+  pictures: List<Html> = [
     scenery.draw(sheet.index, top),
     debris.behind_foam(),
     froth.draw(sheet),
     debris.before_foam(),
-    flags.draw(sheet, top, fixtures + debris.patches()),
+    labels.picture,
     captions.draw(sheet, top, title),
   ]
+
+  (pictures, labels.has_covered_flag)
 }
 
 // This mustn't read the clock or anything else, or a finished sheet could change.
-pub fn draw(sheet: Sheet, title: Str = "") -> Text uses nothing {
+pub fn draw(sheet: Sheet, title: Str = "") -> Poster uses nothing {
   top = -extra_height(sheet.surface)
   height = paper.height - top
+  (pictures, has_covered_flag) = layers(sheet, top, title)
   page: Html = """
     <svg xmlns="http://www.w3.org/2000/svg" width="{millimetres(paper.width)}mm" height="{millimetres(height)}mm" viewBox="0 {top} {paper.width} {height}">
     <defs>{craft.definitions}{craft.backing(top, height)}
     <clipPath id="sheet"><rect y="{top}" width="{paper.width}" height="{height}"/></clipPath></defs>
     <g clip-path="url(#sheet)" font-family="{lettering.fonts}" font-weight="bold">
-    {layers(sheet, top, title)}
+    {pictures}
     <rect y="{top}" width="{paper.width}" height="{height}" fill="url(#grain)" pointer-events="none"/>
     </g></svg>
 
     """
-  page.xml()
+  Poster { svg: page.xml(), has_covered_flag }
 }
 
 fn millimetres(units: Int) -> Int { units * 3 / 10 }

@@ -19,7 +19,7 @@ test "each tongue on the paper has its event's area, and is below the top" (diar
   sheets = diary.sheets(12)
   spoon = F64((diary.spoon.size else sheets[0].spoon).units)
   for sheet in sheets {
-    shapes = shapes_of(draw(sheet))
+    shapes = shapes_of(draw(sheet).svg)
     top = shapes[0].point(0.0, ruler.numbers_in(shapes[0].get("viewBox"))[1]).height
     for piece in sheet.carried + sheet.poured {
       outline = outline_of(shapes, piece.number)
@@ -32,7 +32,7 @@ test "each tongue on the paper has its event's area, and is below the top" (diar
 
 test "a tongue's colour fills most of its outline, and nothing strays outside" (diary: Diary) {
   for sheet in diary.sheets(6) {
-    shapes = shapes_of(draw(sheet))
+    shapes = shapes_of(draw(sheet).svg)
     for piece in sheet.carried + sheet.poured {
       parts = tongue_shapes(shapes, piece.number)
       (whole, body) = (parts[0].spans(), parts[1].spans())
@@ -56,7 +56,7 @@ test "a tongue's colour fills most of its outline, and nothing strays outside" (
 
 test "on the paper, the tongues lie on the plain foam with no gap or overlap" (diary: Diary) {
   for sheet in diary.sheets(6) {
-    shapes = shapes_of(draw(sheet))
+    shapes = shapes_of(draw(sheet).svg)
     var foam_top = shapes[ruler.find(shapes, "plain")].spans()
     for outline in shapes.filter(shape => shape.get("id").starts_with("tongue-")) {
       for column, span in outline.spans() {
@@ -89,7 +89,7 @@ fn flag_shapes(shapes: [Shape], label: Str) -> List<Shape> {
 fn expect_coloured_by_kind(sheets: [Sheet]) {
   var colors = Map<Text, (Text, Text)>()
   for sheet in sheets {
-    shapes = shapes_of(draw(sheet))
+    shapes = shapes_of(draw(sheet).svg)
     for piece in sheet.carried + sheet.poured {
       parts = tongue_shapes(shapes, piece.number)
       (pale, main) = colors.get_or_insert(piece.event.kind, (parts[0].fill, parts[1].fill))
@@ -118,7 +118,7 @@ test "a kind keeps its colour on a sheet that lacks the earlier kinds" {
 
 test "a tongue of one spoonful has the area of the key's square, which is 12 mm each way" {
   log = [Event { date: day("2026-01-01"), size: 1250.5 }]
-  shapes = shapes_of(draw(sheets_of(log, spoon: 1250.5)[0]))
+  shapes = shapes_of(draw(sheets_of(log, spoon: 1250.5)[0]).svg)
   caption = shapes.find_where(shape => shape.words == "one spoonful") else panic("there's a key")
   expect shapes[caption + 1].words == "= 1,250.5"
 
@@ -142,7 +142,7 @@ fn days_on_tape(shapes: [Shape]) -> List<(Int, Text)> {
 }
 
 fn expect_starts_at_dates(sheet: Sheet) {
-  shapes = shapes_of(draw(sheet))
+  shapes = shapes_of(draw(sheet).svg)
   days = days_on_tape(shapes)
   if days.size == 1 { return }  // The calendar's last sheet can be too short to measure.
 
@@ -168,7 +168,7 @@ test "a tongue starts above its time on a first sheet of two months" {
 
 test "on the paper, a flag's toothpick stands in its own tongue" (diary: Diary) {
   for sheet in diary.sheets(8) {
-    shapes = shapes_of(draw(sheet))
+    shapes = shapes_of(draw(sheet).svg)
     expect shapes.count(shape => shape.tag == "title") == sheet.poured.size
     for piece in sheet.poured {
       [foot, tip] = shapes[ruler.find(shapes, "pick-{piece.number}")].corners()[..]
@@ -200,7 +200,9 @@ fn expect_lettering_within_cloths(shapes: [Shape]) {
 }
 
 test "a long title and a short one are both lettered within their flags" {
-  expect_lettering_within_cloths(shapes_of(draw(sheets_of(events.parse(reading_week).events)[0])))
+  expect_lettering_within_cloths(
+    shapes_of(draw(sheets_of(events.parse(reading_week).events)[0]).svg)
+  )
 }
 
 test "a flag's lettering lies within its cloth, whatever the flag's size" {
@@ -210,7 +212,7 @@ test "a flag's lettering lies within its cloth, whatever the flag's size" {
     label: Label.all[at % 4].text,
   })
 
-  expect_lettering_within_cloths(shapes_of(draw(sheets_of(log_of([]) + log)[1])))
+  expect_lettering_within_cloths(shapes_of(draw(sheets_of(log_of([]) + log)[1]).svg))
 }
 
 // Where the head teacher, the rest of the debris, the cat and the young scientist are.
@@ -237,21 +239,21 @@ fn expect_flags_off_debris(sheet: Sheet, shapes: [Shape]) {
 test "a busy week's flags keep off the chairs and rosettes that it carries" {
   sheet = sheets_of(events.parse(reading_week).events)[0]
   expect kept_clear(sheet).size == 7
-  expect_flags_off_debris(sheet, shapes_of(draw(sheet)))
+  expect_flags_off_debris(sheet, shapes_of(draw(sheet).svg))
 }
 
 test "sixty goals on one day don't hide the head teacher" {
   sheet = sheets_of(events.parse(cup_goals()).events)[0]
-  expect_flags_off_debris(sheet, shapes_of(draw(sheet)))
+  expect_flags_off_debris(sheet, shapes_of(draw(sheet).svg))
 }
 
 test "on the paper, flags keep off the debris and the cat" (diary: Diary) {
-  for sheet in diary.sheets(12) { expect_flags_off_debris(sheet, shapes_of(draw(sheet))) }
+  for sheet in diary.sheets(12) { expect_flags_off_debris(sheet, shapes_of(draw(sheet).svg)) }
 }
 
 // Every event's flag can be read, and can be followed down its toothpick to its own tongue.
 fn expect_flags_in_full_view(sheet: Sheet) {
-  shapes = shapes_of(draw(sheet))
+  shapes = shapes_of(draw(sheet).svg)
   expect ruler.covered_flags(shapes) == 0
   expect_flags_off_debris(sheet, shapes)
   expect_lettering_within_cloths(shapes)
@@ -288,9 +290,9 @@ test "400 of the widest flags are in full view, at either edge and on any paper"
 
 test "a tongue that crosses a join has the same outline in both files" {
   sheets = sheets_of(log_of([]) + [Event { date: day("2026-01-30"), size: 100 }], 2)
-  leaving = outline_of(shapes_of(draw(sheets[0])), 1).corners()
+  leaving = outline_of(shapes_of(draw(sheets[0]).svg), 1).corners()
   expect leaving.any(point => point.x > 140_000)
-  expect outline_of(shapes_of(draw(sheets[1])), 1).corners()
+  expect outline_of(shapes_of(draw(sheets[1]).svg), 1).corners()
     == leaving.map(point => Point { ..point, x: point.x - 140_000 })
 }
 
@@ -298,19 +300,19 @@ test "later events don't change a byte of a finished sheet" (diary: Diary, later
   before = diary.sheets(6)
   log = diary.log(6) + diary.events_after_sheet(before.size - 1, later)
   after = sheets_of(log, spoon: diary.spoon.size)
-  for at, sheet in before { expect draw(after[at]) == draw(sheet) }
+  for at, sheet in before { expect draw(after[at]).svg == draw(sheet).svg }
 }
 
 test "a sheet is A3, unless its foam needs taller paper" {
   sheets = sheets_of(log_of([]) + [Event { date: day("2026-02-03"), size: 9000 }])
-  expect draw(sheets[0]).contains(`width="420mm" height="297mm" viewBox="0 0 1400 990"`)
+  expect draw(sheets[0]).svg.contains(`width="420mm" height="297mm" viewBox="0 0 1400 990"`)
   expect extra_height(sheets[1].surface) > 0
-  expect draw(sheets[1]).contains("viewBox=\"0 -{extra_height(sheets[1].surface)} 1400 ")
+  expect draw(sheets[1]).svg.contains("viewBox=\"0 -{extra_height(sheets[1].surface)} 1400 ")
 }
 
 test "taller paper has the same scale and floor, and all of it is shown" {
   log = log_of([]) + [Event { date: day("2026-02-03"), size: each(100, 3000, 9000) }]
-  shapes = shapes_of(draw(sheets_of(log)[1]))
+  shapes = shapes_of(draw(sheets_of(log)[1]).svg)
   [left, top, width, height] =
     ruler.numbers_in(shapes[0].get("viewBox"))[..] else panic("a viewBox has four numbers")
   expect (left, width, top + height) == (0.0, 1400.0, 990.0)
@@ -322,7 +324,7 @@ test "taller paper has the same scale and floor, and all of it is shown" {
 
 test "the dribble in the file runs unbroken past the right-hand edge" {
   index = each(0, 1, 7)
-  shapes = shapes_of(draw(sheets_of(log_of([]), 8)[index]))
+  shapes = shapes_of(draw(sheets_of(log_of([]), 8)[index]).svg)
   plain = shapes[ruler.find(shapes, "plain")].spans()
   left = if index == 0 { paper.crater } else { 0 }
   for column in left - 1..=1401 { expect plain.has(column) }
@@ -333,7 +335,7 @@ test "the dribble in the file runs unbroken past the right-hand edge" {
 // stretched more one way than the other.
 test "everything is drawn in its true proportions" (diary: Diary) {
   for sheet in diary.sheets(8) {
-    for shape in shapes_of(draw(sheet)) {
+    for shape in shapes_of(draw(sheet).svg) {
       origin = shape.point(0.0, 0.0)
       across = origin.distance_to(shape.point(1000.0, 0.0))
       down = origin.distance_to(shape.point(0.0, 1000.0))
@@ -345,7 +347,7 @@ test "everything is drawn in its true proportions" (diary: Diary) {
 // test/sharp.py shows why, but it needs Chromium.
 test "in every place, whatever casts a soft shadow is on a clear backing that covers the paper" {
   log = log_of([]) + [Event { date: day("2026-02-03"), size: 9000 }]
-  shapes = shapes_of(draw(sheets_of(log, 7)[each(0..7)]))
+  shapes = shapes_of(draw(sheets_of(log, 7)[each(0..7)]).svg)
   backing = shapes[ruler.find(shapes, "backing")]
   expect backing.number("fill-opacity") == 0.0
   expect "0 {backing.get("y")} {backing.get("width")} {backing.get("height")}"
