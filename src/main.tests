@@ -188,6 +188,29 @@ test "I'm told once of each sheet that has a covered flag, and of no other" (mon
   })
 }
 
+fn comma_warning(line: Int, rows: Str) -> Text {
+  "volcano: line {line}: a thousands comma may have split the size ({rows}). "
+    + "Write sizes without commas, as in 25000\n"
+}
+
+test "a size that may have been split at a thousands comma is pointed out" with scenarios {
+  steps = "2026-01-02,steps,950\n2026-01-03,steps,10,432\n2026-01-05,steps,8,120,Walk\n"
+  films = """
+    date,kind,size,label
+    2026-01-02,film,103,101 Dalmatians
+    2026-01-04,film,119,1917
+    2026-01-09,film,117,300
+    """
+  (log, stderr) =
+    each((steps, comma_warning(2, "2 such rows")), (films, comma_warning(4, "1 such row")))
+  with_tool(() => {
+    stdout = "posters/sheet-001.svg: January 2026, 3 events (new)\n"
+    expect run_command("-", input: log) == CommandResult { stdout, stderr }
+    expect run_command("- --print 1", input: log)
+      == CommandResult { stdout: saved_sheet(0), stderr }
+  })
+}
+
 test "a column that isn't drawn is pointed out" with scenarios {
   with_tool(() => {
     expect run_command("-", input: "date,pages\n2026-01-01,300").stderr
