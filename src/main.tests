@@ -1,5 +1,6 @@
 // These tests run the real main on a simulated machine.
 import codec
+import random
 import sha256
 import server/scenarios { CommandResult, read_file, run_command, write_file }
 import ./helpers { Diary, Step, coffees, cup_goals, reading_week }
@@ -208,6 +209,77 @@ test "a size that may have been split at a thousands comma is pointed out" with 
     expect run_command("-", input: log) == CommandResult { stdout, stderr }
     expect run_command("- --print 1", input: log)
       == CommandResult { stdout: saved_sheet(0), stderr }
+  })
+}
+
+// A size as it's written and read, and whether it could be the thousands of a larger one.
+table Figure | written: Str | read: Str | is_lead: Bool {
+  one_digit  | "8"          | "8"       | true
+  three      | "103"        | "103"     | true
+  quoted     | "\"10\""     | "10"      | true
+  padded     | " 10 "       | "10"      | true
+  four       | "1200"       | "1200"    | false
+  fraction   | "2.5"        | "2.5"     | false
+  signed     | "+10"        | "10"      | false
+  blank      | ""           | "1"       | false
+}
+
+// A label, and whether it could be the rest of a size.
+table Caption | written: Str     | read: Str        | is_rest: Bool {
+  three       | "432"            | "432"            | true
+  zeros       | "\"000\""        | "000"            | true
+  fraction    | "432.5"          | "432.5"          | true
+  more        | "\"120,Walk\""   | "120,Walk"       | true
+  two         | "42"             | "42"             | false
+  four        | "1917"           | "1917"           | false
+  titled      | "101 Dalmatians" | "101 Dalmatians" | false
+  lettered    | "12a"            | "12a"            | false
+  two_lines   | "\"Up\n432\""    | "Up 432"         | false
+}
+
+table Header  | names: Str             | is_label_next: Bool {
+  unnamed     | "date kind size label" | true
+  size_first  | "size label date kind" | true
+  label_first | "date kind label size" | false
+  apart       | "date size kind label" | false
+}
+
+test "every row that may have a split size is counted in one warning, and is drawn as it's read" (
+  seed: Int,
+) with scenarios {
+  (separator, header) = (each(Separator.all), each(Header.all))
+  var rows = Figure.all.flat_map(figure => Caption.all.map(caption => (figure, caption)))
+  var rng = random.new(seed)
+  rng.shuffle(edit rows)
+  names = header.names.words().list()
+  var log = if header == :unnamed { "\n" } else { "{names.join(separator.text)}\n" }
+  var suspects = List<Int>(), titles = List<Text>()
+
+  // The newest row is first, so the first suspect in the file isn't the first in time.
+  for at, (figure, caption) in rows {
+    if separator == :comma and header.is_label_next and figure.is_lead and caption.is_rest {
+      suspects.push(log.count("\n") + 1)
+    }
+
+    cells = Map.of_pairs([
+      ("date", "2026-01-{28 - at / 4}"),
+      ("kind", "a"),
+      ("size", Text(figure.written)),
+      ("label", Text(caption.written)),
+    ])
+    log.add("{names.map(name => copy cells[name]).join(separator.text)}\n")
+    titles.push("<title>{caption.read} (a, {28 - at / 4} Jan · {figure.read})</title>")
+  }
+
+  with_tool(() => {
+    result = run_command("- --print 1", input: log)
+    expect result.exit_code == 0 and titles.all(title => result.stdout.contains(title))
+    expect result.stderr
+      == if suspects.first() is some(line) {
+        comma_warning(line, suspects.size.with_noun("such row"))
+      } else {
+        ""
+      }
   })
 }
 
