@@ -4,9 +4,6 @@
 - **Should a first sheet ever cover two months?** One that starts after the 15th does, so that a few
   days don't set the scale. Someone who starts on 20 January and prints on 1 February will find that
   sheet redrawn. It could end with its own month, but such logs' printed sheets would stop joining.
-- **Is `2026-01-03,steps,10,432` a size of 10,432?** It's read, with no warning, as a size of 10 and
-  the label 432, just as `film,1,300` has to be. It could warn of a label that starts with three
-  digits, or ask for quotes round one.
 - **Should it ask before it replaces a file?** It doesn't. Rows that were added to invented.csv are
   lost at the next run with no log, and two logs with one `--out` overwrite each other's sheets.
   Sheets past the log's end stay, so 2062 typed for 2026 leaves over 400 of them. It could refuse to
@@ -49,6 +46,10 @@
   would in a row, the quote is taken to be left open, and its row is refused. An open quote that
   takes in no readable date can't be told from a long label.
 - With no header, all that follows the size is the label, so a separator in it needs no quotes.
+- A row is suspect if the log is separated by commas, its size is one to three digits, and its label
+  is the next cell and starts with exactly three digits, followed by nothing, a comma or a point.
+  Quotes, a header and spaces round a cell make no difference. It's read like any other row, and the
+  log gets one warning, with the first suspect's line and how many there are.
 - A missing kind is "event", a missing size is 1, and a missing label is the kind. Sizes are kept
   to six decimal places. A size of 0 gets a flag and no foam, and a negative one is refused.
 - An event of more than 6,250,000 spoonfuls is refused, before anything is saved.

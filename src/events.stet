@@ -17,7 +17,11 @@ pub data Event {
 pub type MinuteOfDay = Int where 0 <= it < 1440
 
 // The events are in order of time, and those at the same time keep the order of their rows.
-pub data EventLog { events: List<Event>, ignored_columns: List<Text> = [] }
+pub data EventLog {
+  events: List<Event>,
+  ignored_columns: List<Text> = [],
+  suspect_lines: List<Int> = [],  // The rows whose size may have been split at a thousands comma.
+}
 
 pub spec fn is_in_order(events: [Event]) -> Bool {
   every later in 0..events.size {
@@ -76,11 +80,12 @@ pub fn parse(written: Str) -> EventLog {
 
     // Without a header the label comes last, so a comma in it needs no quotes.
     cells = if header is none { with_label_joined(reader.row, separator) } else { copy reader.row }
-    event = parse_row(cells, header else default_columns) catch problem {
-      fail BadRow { line: reader.line, problem }
-    }
-
+    columns = header else default_columns
+    event = parse_row(cells, columns) catch problem { fail BadRow { line: reader.line, problem } }
     log.events.push(event)
+    if separator == ',' and may_have_split_size(cells, columns) {
+      log.suspect_lines.push(reader.line)
+    }
   }
 
   log.events.sort_by_int(event => event.date.day_number() * 1440 + event.minute)
@@ -155,6 +160,19 @@ fn parse_row(cells: [Text], columns: Columns) -> Event {
   if not size.is_empty() { event.size = parse_size(size) else fail Problem.bad_size }
 
   event
+}
+
+const digits = ascii_set("0123456789")
+
+// `steps,10,432` can't be told from `film,1,300`, so both are read as a size and a label.
+fn may_have_split_size(cells: [Text], columns: Columns) -> Bool {
+  at = columns.size else return false
+  (size, label) = (cell_at(cells, at).bytes, cell_at(cells, columns.label).bytes)
+  columns.label == at + 1
+    and 1 <= size.size <= 3
+    and size.all(byte => byte.is_digit())
+    and label.skip(0, digits) == 3
+    and label.get(3) is none | some(',' | '.')
 }
 
 // A cell that a row leaves off, or that has no column, is blank.

@@ -52,6 +52,12 @@ fn read_log(log: cli.FileOrDash) -> List<Event> {
     warn("ignoring the column \"{name}\", {reason}")
   }
 
+  if parsed.suspect_lines.first() is some(line) {
+    rows = parsed.suspect_lines.size.with_noun("such row")
+    advice = "Write sizes without commas, as in 25000"
+    warn("line {line}: a thousands comma may have split the size ({rows}). {advice}")
+  }
+
   parsed.events
 }
 
