@@ -283,6 +283,34 @@ test "every row that may have a split size is counted in one warning, and is dra
   })
 }
 
+fn leftover_warning(path: Str) -> Text {
+  "volcano: {path} and any sheets after it are left from an earlier run\n"
+}
+
+test "sheets that are left from a mistyped date are pointed out, and kept" with scenarios {
+  with_tool(() => {
+    stdout = """
+      posters/sheet-001.svg: January 2026, 1 event (new)
+      posters/sheet-002.svg: February 2026, 0 events (new)
+      posters/sheet-003.svg: March 2026, 0 events (new)
+      posters/sheet-004.svg: April 2026, 1 event (new)
+
+      """
+    expect run_command("-", input: "2026-01-03,novel,320,Emma\n2026-04-10,poetry,90,Ariel\n")
+      == CommandResult { stdout }
+    leftovers = [saved_sheet(2), saved_sheet(3)]
+
+    corrected = run_command("-", input: "2026-01-03,novel,320,Emma\n2026-02-10,poetry,90,Ariel\n")
+    expect corrected.exit_code == 0 and corrected.stdout == """
+      posters/sheet-001.svg: January 2026, 1 event (unchanged)
+      posters/sheet-002.svg: February 2026, 1 event (redrawn)
+
+      """
+    expect corrected.stderr == leftover_warning("posters/sheet-003.svg")
+    expect [saved_sheet(2), saved_sheet(3)] == leftovers
+  })
+}
+
 test "a column that isn't drawn is pointed out" with scenarios {
   with_tool(() => {
     expect run_command("-", input: "date,pages\n2026-01-01,300").stderr
