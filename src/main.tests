@@ -311,6 +311,40 @@ test "sheets that are left from a mistyped date are pointed out, and kept" with 
   })
 }
 
+// The ways to save some sheets.
+table Saving | options: Str | folder: Str {
+  by_log     | "-"          | "posters"
+  by_count   | "books.csv"  | "posters"
+  elsewhere  | "- -o wall"  | "wall"
+  invented   | ""           | "posters/invented"
+  over_wall  | "-o wall"    | "wall"
+}
+
+type SheetCount = Int where 1 <= it <= 3
+
+test "after any runs, I'm told of the first sheet that's left over, and none is removed" (
+  runs: [(Saving, SheetCount); 4],
+) with scenarios {
+  with_tool(() => {
+    var most_saved = Map<Text, Int>()
+    for (saving, count) in runs {
+      sheets = if saving is :by_log | :elsewhere { "" } else { "--sheets {count}" }
+      result = run_command("{saving.options} {sheets}", input: "2026-01-01\n2026-0{count}-02\n")
+      edit most = most_saved.get_or_insert(saving.folder, 0)
+      next = "{saving.folder}/sheet-00{count + 1}.svg"
+      expect result.exit_code == 0
+      expect result.stderr == if most > count { leftover_warning(next) } else { "" }
+
+      most = max(most, count)
+      for number in 1..=most {
+        expect read_file("{saving.folder}/sheet-00{number}.svg") is not none
+      }
+    }
+
+    expect run_command("books.csv --print 1").stderr == ""
+  })
+}
+
 test "a column that isn't drawn is pointed out" with scenarios {
   with_tool(() => {
     expect run_command("-", input: "date,pages\n2026-01-01,300").stderr
