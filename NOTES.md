@@ -4,10 +4,6 @@
 - **Should a first sheet ever cover two months?** One that starts after the 15th does, so that a few
   days don't set the scale. Someone who starts on 20 January and prints on 1 February will find that
   sheet redrawn. It could end with its own month, but such logs' printed sheets would stop joining.
-- **Should it ask before it replaces a file?** It doesn't. Rows that were added to invented.csv are
-  lost at the next run with no log, and two logs with one `--out` overwrite each other's sheets.
-  Sheets past the log's end stay, so 2062 typed for 2026 leaves over 400 of them. It could refuse to
-  replace what it didn't write, and name the sheets that are left over.
 - **How many kinds need colours that can be told apart?** The first ten are chosen by hand. From the
   32nd on, each is almost the same as an earlier one. An é that's typed as e and an accent also makes
   a kind of its own. Changing either would change colours at the joins of printed sheets.
@@ -65,3 +61,5 @@
 - The head teacher and the debris need deep foam, and the cat needs about four days of dribble.
 - An invented log always starts on 1 September 2026, so asking for more sheets continues it.
 - Files that are already in the folder are replaced if they differ, and never removed.
+- After saving, if the folder has the sheet numbered one past the last saved, one warning names it.
+  That goes for `--sheets` and invented logs too.

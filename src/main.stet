@@ -81,13 +81,20 @@ fn print_sheet(eruption: Eruption, number: Count, title: Str) {
 fn save_sheets(eruption: Eruption, count: Size, folder: Path, title: Str) {
   eruption.each_sheet(count, sheet => {
     if sheet.index == 0 { io.make_folders(folder) }
-    name = "sheet-{(sheet.index + 1).zero_pad(3)}.svg"
+    name = file_name(sheet.index)
     outcome = save_if_changed("{folder}/{name}", draw_sheet(sheet, title))
     tally = sheet.poured.size.with_noun("event", "events")
     taller = if poster.extra_height(sheet.surface) > 0 { ", on taller paper" } else { "" }
     Console.print("{folder}/{name}: {sheet.period.title()}, {tally}{taller} ({outcome.name})")
   })
+
+  next: Path = "{folder}/{file_name(count)}"
+  if io.exists(next) {
+    warn("{next} and any sheets after it are left from an earlier run")
+  }
 }
+
+fn file_name(sheet_index: Size) -> Text { "sheet-{(sheet_index + 1).zero_pad(3)}.svg" }
 
 // This tells the user which sheets need printing.
 type Outcome = new | redrawn | unchanged
