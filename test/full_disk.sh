@@ -19,3 +19,13 @@ expect_full books.csv
 
 # Only the list of sheets is lost.
 test -s posters/sheet-003.svg
+
+# These are all of the other ways to print, and one list that's longer than any buffer.
+expect_full - < books.csv
+expect_full books.csv --print 1
+expect_full --print 1
+expect_full --help
+expect_full --invent goals
+test -s posters/invented/invented.csv
+expect_full books.csv --sheets 1200 --out long
+test -s long/sheet-1200.svg
