@@ -63,3 +63,7 @@
 - Files that are already in the folder are replaced if they differ, and never removed.
 - After saving, if the folder has the sheet numbered one past the last saved, one warning names it.
   That goes for `--sheets` and invented logs too.
+- Warnings go to standard error, and change neither standard output nor the exit code. Those about
+  the log come with `--print` too, and so does the one about the printed sheet's flags.
+- If standard output can't be written, the sheets are still saved, and it exits with 2. A closed pipe
+  ends a run that saves sheets quietly, with 141.

@@ -143,7 +143,19 @@ fn report(exit_code: u8, message: Str) -> u8 {
 }
 
 fn main() -> u8 {
-  options = cli.read<Options>("volcano") catch e { return cli.report(e) }
+  exit_code = run_command_line()
+
+  // What's printed is buffered, and the runtime would exit with 101 if it found that some was lost.
+  if exit_code == 0 and Stdout.flush() is :failed(reason) {
+    return report(2, "{io.Error { path: "standard output", reason }}")
+  }
+
+  exit_code
+}
+
+fn run_command_line() -> u8 {
+  // `cli.report` prints the help, since `cli.read` would end the program without returning to main.
+  options = cli.read<Options>("volcano", prints_help: false) catch e { return cli.report(e) }
   run(options) catch failure {
     return match failure {
       NotText(_) => report(1, "the log isn't UTF-8 text")
