@@ -1,12 +1,10 @@
 # Notes
 
 ## Open questions about the spec
-- **Should a first sheet ever cover two months?** One that starts after the 15th does, so that a few
-  days don't set the scale. Someone who starts on 20 January and prints on 1 February will find that
-  sheet redrawn. It could end with its own month, but such logs' printed sheets would stop joining.
-- **How many kinds need colours that can be told apart?** The first ten are chosen by hand. From the
-  32nd on, each is almost the same as an earlier one. An é that's typed as e and an accent also makes
-  a kind of its own. Changing either would change colours at the joins of printed sheets.
+- **Should a sheet be redrawn to take a flag off the tip of the debris?** Flags should keep off the
+  debris, but a sheet whose flags all found room upright has to keep every byte. On such sheets a
+  flag often hides the top 2 mm of a chair, as on the second invented one, and sometimes the head
+  teacher's shoe. The bytes are kept. Sheets with no room upright keep clear of the whole drawing.
 
 ## Rules that must always hold
 1. My sheets join exactly: the foam leaves one at the very heights at which it enters the next.
@@ -50,9 +48,10 @@
   to six decimal places. A size of 0 gets a flag and no foam, and a negative one is refused.
 - An event of more than 6,250,000 spoonfuls is refused, before anything is saved.
 - Kinds get their colours in the order that they first appear. Spelling and case tell them apart.
-- On a sheet of up to 400 events, flags also keep off the head teacher, the cat and the debris. A
-  toothpick stands in its own tongue, and its flag stays between the heading and the floor, with its
-  lettering inside its cloth. Letters are never smaller than 1.8 mm.
+- On a sheet of up to 400 events, flags also keep off the head teacher, the cat and the debris, but
+  for the tips in the open question.
+- A toothpick stands in its own tongue, and its flag stays between the heading and the floor, with
+  its lettering inside its cloth. Letters are never smaller than 1.8 mm.
 - Flags shrink until they all have room straight above the foam. If even the smallest don't, they go
   back to the largest size that fits, and those with no room lean, or fly in front of the foam where
   there's no sky near. A toothpick may cross the debris.
@@ -65,5 +64,5 @@
   That goes for `--sheets` and invented logs too.
 - Warnings go to standard error, and change neither standard output nor the exit code. Those about
   the log come with `--print` too, and so does the one about the printed sheet's flags.
-- If standard output can't be written, the sheets are still saved, and it exits with 2. A closed pipe
-  ends a run that saves sheets quietly, with 141.
+- If standard output is on a full disk, the sheets are still saved, and it exits with 2. A pipe
+  that's closed ends a run that saves sheets quietly, with 141.

@@ -13,7 +13,7 @@ the log itself in posters/invented/:
 
 A log is CSV, with a date, a kind, a size and a label on each row. Only the date is needed, and it
 may have a time. A header row can name those four columns in any order. Write sizes as 1200 or 2.5,
-since a comma ends the cell.
+since a comma ends the cell: `steps,10,432` is a size of 10 with the label 432.
 
     cat > books.csv <<END
     2026-01-03,novel,320,Emma
@@ -25,8 +25,7 @@ since a comma ends the cell.
 
 The first command saves posters/sheet-001.svg and sheet-002.svg. Run it again next month, with the
 same options, and it says which sheets are new, redrawn or unchanged. Print them without margins,
-and hang them edge to edge with their bottoms level. If the log starts after the 15th, the first
-sheet takes in the next month too, so don't print it until that's over.
+and hang them edge to edge with their bottoms level.
 
 | Option | |
 |-|-|
@@ -34,7 +33,11 @@ sheet takes in the next month too, so don't print it until that's over.
 | `--sheets N` | How many to save. Use it to carry on through months with nothing logged. |
 | `--spoon SIZE` | The size that makes a 12 mm square of foam. By default it suits the first sheet. A later month that's several times as busy gets taller paper. A larger spoon avoids that, but it redraws every sheet, and those won't join any that you've printed. |
 
-It exits with 1 for a log that it can't draw, and with 2 for a wrong option or trouble with a file.
+It exits with 1 for a log that it can't draw, and with 2 for a wrong option or trouble with a file
+or standard output. It carries on, with a warning on standard error, if:
+- a column isn't read, or a size may have been split at a thousands comma
+- flags cover each other on a sheet
+- the folder has sheets past the last one saved, as after a mistyped date. It removes none of them.
 
 ## What's proved
 These are proved of the numbers that each sheet is drawn from, for every log and every spoon. Most
@@ -59,6 +62,11 @@ They don't say that a sound log is accepted, or that the program finishes withou
 - That the SVG shows those numbers. Tests read the files back, and measure the tongues' areas,
   starts and colours, the joins, the dribble, the flags, the key and the paper's size. One pair of
   sheets is also measured in Chromium's pixels, where that's installed.
+- That on a sheet of up to 400 events no flag covers another or the debris, and that each flag's
+  lettering is within its cloth. Generated crowds are read back from the SVG, and four are checked
+  in Chromium's pixels. Four sheets whose flags all have room upright are on record, byte for byte.
+- That each warning is given when it should be, and at no other time, and the exit code when
+  standard output is on a full disk.
 - That a sheet is as sharp opened by itself as inside a page. Where Chromium is installed, the two
   are compared pixel by pixel, at their own size and enlarged, on ordinary and taller paper. It also
   checks that pointing at a flag finds its full label.
@@ -70,8 +78,19 @@ They don't say that a sound log is accepted, or that the program finishes withou
 - That the spoon suits the first sheet, the shape of the scallops, the scenery and the debris.
 
 ## Limits
-There's room for the flags of about 300 events that are spread over a month. They can overlap at 40
-on one day, and at fewer where the foam comes near the top of the paper.
+There's room for 400 flags on a sheet, however the events are bunched. Where a flag has no room above
+its tongue, its toothpick leans, or it flies in front of the foam. On a fuller sheet they all stand
+upright, and may cover each other or the debris. Even on a quiet sheet, a flag can hide the tip of a
+chair or the head teacher's shoe.
+
+A log that starts after the 15th has two months on its first sheet, so don't print that until the
+second is over.
+
+Files are replaced without asking. Copy invented.csv before you edit it, and give each log its own
+`--out`.
+
+Only the first ten kinds are promised colours that are easy to tell apart. Kinds are compared exactly
+as typed, so Novel and novel are two, and so are é and an e with a separate accent.
 
 A log of 300,000 events over five years takes about ten seconds, and makes sheets of 18 MB each. A
 month that dwarfs the first costs far more: 20,000 events after a month with one take over 3 GB of
