@@ -78,10 +78,10 @@ They don't say that a sound log is accepted, or that the program finishes withou
 - That the spoon suits the first sheet, the shape of the scallops, the scenery and the debris.
 
 ## Limits
-There's room for 400 flags on a sheet, however the events are bunched. Where a flag has no room above
-its tongue, its toothpick leans, or it flies in front of the foam. On a fuller sheet they all stand
-upright, and may cover each other or the debris. Even on a quiet sheet, a flag can hide the tip of a
-chair or the head teacher's shoe.
+There's room for 400 flags on a sheet, however the events are bunched. Where a flag has no room
+above its tongue, its toothpick leans, or it flies in front of the foam. On a fuller sheet they all
+stand upright, and may cover each other or the debris. Even on a quiet sheet, a flag can hide the
+tip of a chair or the head teacher's shoe.
 
 A log that starts after the 15th has two months on its first sheet, so don't print that until the
 second is over.
@@ -89,8 +89,8 @@ second is over.
 Files are replaced without asking. Copy invented.csv before you edit it, and give each log its own
 `--out`.
 
-Only the first ten kinds are promised colours that are easy to tell apart. Kinds are compared exactly
-as typed, so Novel and novel are two, and so are é and an e with a separate accent.
+Only the first ten kinds are promised colours that are easy to tell apart. Kinds are compared
+exactly as typed, so Novel and novel are two, and so are é and an e with a separate accent.
 
 A log of 300,000 events over five years takes about ten seconds, and makes sheets of 18 MB each. A
 month that dwarfs the first costs far more: 20,000 events after a month with one take over 3 GB of

@@ -37,7 +37,8 @@ def hidden_pixels(svg):
 
 
 # These heaps run from a needle to a hill, so the debris is tilted every way. April has all of it.
-for days, size, label in [(1, 1, "i"), (1, 2, "Cup goal"), (4, 4, "火山" * 6), (12, 9, "Flat white")]:
+HEAPS = [(1, 1, "i"), (1, 2, "Cup goal"), (4, 4, "火山" * 6), (12, 9, "Flat white")]
+for days, size, label in HEAPS:
     log = "2026-01-01,a,1\n" + "".join(
         f"2026-04-{10 + n * days // 400},a,{size},{label}\n" for n in range(400)
     )
