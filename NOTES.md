@@ -1,24 +1,29 @@
 # Notes
 
 ## Open questions about the spec
-- **Should a sheet be redrawn to take a flag off the tip of the debris?** Flags should keep off the
-  debris, but a sheet whose flags all found room upright has to keep every byte. On such sheets a
-  flag often hides the top 2 mm of a chair, as on the second invented one, and sometimes the head
-  teacher's shoe. The bytes are kept. Sheets with no room upright keep clear of the whole drawing.
+- **In a log with no header, is `2026-01-03, 9:30;novel` a date and a time?** A time may follow a
+  comma, but as a first row that has always been a date and the kind "9:30;novel", and a log that's
+  drawn keeps its bytes. So it still is. Among rows with semicolons or tabs it's refused, or a new
+  first row could change how it's read. Quotes round the date, or a header, get it read as a time.
+- **Is `3 Jan 2026,date` a header?** It used to be. Now it starts with a date, so it's an event,
+  since no row may go missing. A log that really has such a header needs `--date date`.
 
 ## Rules that must always hold
 1. My sheets join exactly: the foam leaves one at the very heights at which it enters the next.
 2. A sheet that's on my wall stays right: logging later events never changes a byte of it.
+   Nor does it change how any row is read, even in an export that's newest first.
 3. Each tongue's area is true to its event's size, at one scale for all of the sheets, and no tongue
    hides another or is cut off by the top of the paper.
 4. The flow never breaks, however long I log nothing, and it leaves by the right-hand edge.
-5. No event goes missing: each has a tongue that starts at its date, and a flag. A line that can't
-   be read is refused by its number, and is never skipped.
+5. No event goes missing: each has a tongue that starts at its date, and a flag. Every row is drawn,
+   counted as left out, or refused by its line before anything is saved or listed.
 6. A sheet's foam is sharp whether I open it by itself or see it in a page, at its own size or
    enlarged, on ordinary or taller paper.
 7. A sheet that I printed with an earlier version joins exactly to the next one printed with this.
 8. On a sheet of up to 400 events, however they're bunched, no flag covers another. On a fuller
    one I'm told if any does.
+9. An export gives, byte for byte, the sheets that its `--list` gives with the same title, spoon and
+   unit.
 
 ## Other rules
 - A sheet is a calendar month. It counts as finished once its month is over.
@@ -30,15 +35,31 @@
 - A tongue starts above its date and runs to the right, by at most a sheet's width, so the foam is
   deepest a few days after the events that made it.
 - Rows may be in any order. Events in the same minute keep their order, since seconds and time zones
-  are ignored. A time is on the 24-hour clock, and one with AM or PM is refused.
+  are ignored.
+- A month's name is three or more of its first letters in English, in any case. A date's numbers are
+  parted by `/`, `.` or `-`, the same both times. A year has four digits, but one that comes last
+  under `--date-order` may have two, which mean 2000 to 2099. Without that option such a date is
+  refused, even 25/01/2026, by a message that names it.
+- A time follows its date after a space, a T, or a comma and a space. AM or PM may be in any case,
+  after any kind of space or none, and needs an hour from 1 to 12. 12:05 AM is 00:05.
+- A `--time` cell, unless blank, replaces the date's time, which still has to be sound.
 - Cells are separated by commas, semicolons or tabs, whichever comes first in the log. One that's
-  in quotes doesn't count, and nor does a tab at either end of a line.
+  in quotes doesn't count, and nor does a tab at either end of a line, or a comma in a date that a
+  semicolon or a tab ends. Where commas separate the cells, a date with a comma needs quotes.
 - A header's other columns are ignored, with a warning, and so is one that repeats a name. A row that
-  starts with a date is never a header.
+  starts with a date is never a header. But if any option names a column, as `--only` does too, the
+  first row is the header, and no column gets a warning.
+- An option's name matches a column whatever its case or the spaces round it, and the first of two
+  alike is used. A field that isn't named uses its usual column, but a time is read only if named.
+  If the date's column or a named one is missing, it exits with 2 and gives the header's names.
+- `--only` splits at its first `=`, and matches cells as names are matched, so `--only Notes=` keeps
+  the blank ones. A row has to pass at least one test on each column that's tested. One that's left
+  out needs no sound date or size, but is still refused for broken quotes or too many cells. A row
+  of blank cells is a blank line, and isn't counted.
 - A line ends with LF, CR LF or CR, in any mix.
 - A quoted cell may have several lines. But if one of them has a date that stands by itself, as it
-  would in a row, the quote is taken to be left open, and its row is refused. An open quote that
-  takes in no readable date can't be told from a long label.
+  would in a row, in any form that's being read, the quote is taken to be left open, and its row is
+  refused. An open quote that takes in no readable date can't be told from a long label.
 - With no header, all that follows the size is the label, so a separator in it needs no quotes.
 - A row is suspect if the log is separated by commas, its size is one to three digits, and its label
   is the next cell and starts with exactly three digits, followed by nothing, a comma or a point.
@@ -46,10 +67,22 @@
   log gets one warning, with the first suspect's line and how many there are.
 - A missing kind is "event", a missing size is 1, and a missing label is the kind. Sizes are kept
   to six decimal places. A size of 0 gets a flag and no foam, and a negative one is refused.
+- With `--decimal`, thousands marks are optional, but must part groups of three and can't follow a
+  leading 0. So with `comma`, 2.5 and 0.500 are refused. `--spoon` always has a point.
+- A size may end in the `--unit`, in any case, with or without a space. Other units are refused,
+  never converted. The spoonful's card shows the unit within its edges, in smaller letters if it's
+  long, and cut short past 48 of them.
+- `--list` prints the events in the order that they're poured, with dates as 2026-01-03 09:30. Sizes
+  have a point, and no unit, thousands marks or needless zeros. A missing kind or size is filled in,
+  and a missing label stays empty. A cell is quoted only if it has a comma or a quote. A log with no
+  events is refused as ever, but an event that's too large to draw is listed.
+- `--list` can't go with `--print`, `--out` or `--sheets`. It needs a log, as do all of the options
+  for reading one but `--unit`.
 - An event of more than 6,250,000 spoonfuls is refused, before anything is saved.
 - Kinds get their colours in the order that they first appear. Spelling and case tell them apart.
 - On a sheet of up to 400 events, flags also keep off the head teacher, the cat and the debris, but
-  for the tips in the open question.
+  for the tips that README.md gives as a limit. No sheet is redrawn for those.
+- Events on one day get toothpicks that can be told apart, where there's room.
 - A toothpick stands in its own tongue, and its flag stays between the heading and the floor, with
   its lettering inside its cloth. Letters are never smaller than 1.8 mm.
 - Flags shrink until they all have room straight above the foam. If even the smallest don't, they go
@@ -63,6 +96,6 @@
 - After saving, if the folder has the sheet numbered one past the last saved, one warning names it.
   That goes for `--sheets` and invented logs too.
 - Warnings go to standard error, and change neither standard output nor the exit code. Those about
-  the log come with `--print` too, and so does the one about the printed sheet's flags.
+  the log come with `--print` and `--list` too. The one about flags comes for a printed sheet.
 - If standard output is on a full disk, the sheets are still saved, and it exits with 2. A pipe
   that's closed ends a run that saves sheets quietly, with 141.
