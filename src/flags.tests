@@ -64,6 +64,13 @@ test "flags shrink when a burst at the edge of a sheet leaves them no room" {
   expect planting.style is :medium | :small and planting.flags.all(flag => flag.hoist == flag.x)
 }
 
+test "events on one day get toothpicks that can be told apart" {
+  flags = planted(sheets_of(List.filled(each(2..16), Event { date: day("2026-01-01") }))[0])
+  for at, flag in flags {
+    expect flags[..at].all(other => (other.x - flag.x).abs() > 3)
+  }
+}
+
 test "beside a tower of goals, a flag with room stays upright, and the rest lean into the sky" {
   sheet = sheets_of(events.parse(cup_goals()).events)[0]
   obstacles = Debris.new(sheet, 0, []).patches()
