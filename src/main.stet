@@ -5,6 +5,7 @@ import system
 import ./events { BadRow, Event }
 import ./flow { Eruption, Refusal, Sheet }
 import ./invent
+import ./listing
 import ./poster { Poster }
 import ./scale { Spoon }
 
@@ -17,12 +18,16 @@ data Options {
   spoon: Spoon?,          // the size of one spoonful (default: to suit the first sheet)
   sheets: Count?,         // how many sheets to save (default: up to the last event, or 6 invented)
   print: Count?,          // print this one sheet, and save nothing
+  list: Bool,             // print the events as they were read, and save nothing
   invent: invent.Topic?,  // what an invented log is about (default: books)
   seed: Int?,             // invent a different log (default: 1)
 }
   where print is none or (out is none and sheets is none),
     "--print can't go with --out or --sheets",
-    log is none or (invent is none and seed is none), "--invent and --seed can't go with a log"
+    not list or (print is none and out is none and sheets is none),
+    "--list can't go with --print, --out or --sheets",
+    log is none or (invent is none and seed is none), "--invent and --seed can't go with a log",
+    log is not none or not list, "--list needs a log"
 
 Options is cli.Cli {
   log as "LOG",
@@ -106,6 +111,12 @@ fn save_if_changed(path: Path, svg: Str) -> Outcome {
   if is_new { :new } else { :redrawn }
 }
 
+fn list_log(log: cli.FileOrDash) {
+  read = read_log(log)
+  if read.is_empty() { fail Refusal.no_events }
+  for line in listing.lines(read) { Console.print(line) }
+}
+
 fn draw_log(log: cli.FileOrDash, options: Options) {
   eruption = Eruption.new(read_log(log), options.spoon)
   if options.print is some(number) { return print_sheet(eruption, number, options.title) }
@@ -127,7 +138,8 @@ fn draw_invented(options: Options) {
 }
 
 fn run(options: Options) {
-  if options.log is some(log) { draw_log(log, options) } else { draw_invented(options) }
+  log = options.log else return draw_invented(options)
+  if options.list { list_log(log) } else { draw_log(log, options) }
 }
 
 fn explain(refusal: Refusal) -> Text {

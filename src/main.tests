@@ -381,6 +381,43 @@ test "a wrong option is refused" with scenarios {
   with_tool(() => { expect run_command("books.csv {wrong}").exit_code == 2 })
 }
 
+test "--list prints the events, and saves nothing" with scenarios {
+  with_tool(() => {
+    stdout = """
+      date,kind,size,label
+      2026-01-03 00:00,novel,320,Emma
+      2026-01-28 00:00,comic,90,Maus
+      2026-02-10 00:00,novel,200,Kim
+
+      """
+    expect run_command("books.csv --list --title Books --spoon 2") == CommandResult { stdout }
+    expect read_file("posters/sheet-001.svg") is none
+  })
+}
+
+test "--list prints nothing of a log that has a bad row, or no events" with scenarios {
+  with_tool(() => {
+    expect run_command("- --list", input: books + "soon")
+      == refusal("line 4: expected a date such as 2026-03-14 or 2026-03-14 09:30")
+    expect run_command("- --list", input: "date\n") == refusal("the log has no events")
+  })
+}
+
+test "--list can't go with an option for sheets" with scenarios {
+  with_tool(() => {
+    result = run_command("books.csv --list {each("--print 1", "--out wall", "--sheets 1")}")
+    expect result.exit_code == 2 and result.stdout == ""
+  })
+}
+
+test "an option for reading a log needs one" with scenarios {
+  option = "--list"
+  with_tool(() => {
+    result = run_command(option)
+    expect result.exit_code == 2 and result.stdout == "" and result.stderr.contains("a log")
+  })
+}
+
 test "with no log it invents one, and saves it beside the sheets" with scenarios {
   with_tool(() => {
     expect run_command("").stdout.contains("posters/invented/sheet-006.svg: February 2027")

@@ -20,9 +20,12 @@ expect_full books.csv
 # Only the list of sheets is lost.
 test -s posters/sheet-003.svg
 
-# These are all of the other ways to print, and one list that's longer than any buffer.
+# These are all of the other ways to print, and two lists that are longer than any buffer.
 expect_full - < books.csv
 expect_full books.csv --print 1
+expect_full books.csv --list
+yes 2026-01-03 | head -n 100000 > long.csv
+expect_full long.csv --list
 expect_full --print 1
 expect_full --help
 expect_full --invent goals
