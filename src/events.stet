@@ -2,6 +2,8 @@
 import csv
 import time
 import unicode
+import ./dates
+import ./sizes
 
 pub type Amount = Decimal(6)
 pub type EventSize = Amount where it >= 0
@@ -49,7 +51,7 @@ fn Columns.reads(self, at: Size) -> Bool {
 
 const default_columns = Columns { date: 0, kind: 1, size: 2, label: 3, count: 4 }
 pub const column_names: List<Text> = ["date", "kind", "size", "label"]
-const separators = ascii_set(",;\t")
+pub const separators = ascii_set(",;\t")
 
 pub fn parse(written: Str) -> EventLog {
   claim if succeeds { is_in_order(result.events) }
@@ -122,7 +124,7 @@ fn after_quoted_cell(line: Str) -> Str {
 // a label on several lines is that it has taken in a row's date.
 fn has_taken_a_row(cell: Str, separator: csv.Separator) -> Bool {
   cell.has('\n') and cell.lines().any(line => {
-    line.split(separator).any(part => parse_date(unicode.trim(part)) is not none)
+    line.split(separator).any(part => dates.parse(unicode.trim(part)) is not none)
   })
 }
 
@@ -150,14 +152,14 @@ fn with_label_joined(cells: [Text], separator: csv.Separator) -> List<Text> {
 
 fn parse_row(cells: [Text], columns: Columns) -> Event {
   if cells.size > columns.count { fail Problem.too_many_cells }
-  (date, minute) = parse_date(cell_at(cells, columns.date)) else fail Problem.bad_date
+  (date, minute) = dates.parse(cell_at(cells, columns.date)) else fail Problem.bad_date
   var event = Event { date, minute, label: one_line(cell_at(cells, columns.label)) }
 
   kind = one_line(cell_at(cells, columns.kind))
   if not kind.is_empty() { event.kind = kind }
 
   size = cell_at(cells, columns.size)
-  if not size.is_empty() { event.size = parse_size(size) else fail Problem.bad_size }
+  if not size.is_empty() { event.size = sizes.parse(size) else fail Problem.bad_size }
 
   event
 }
@@ -181,38 +183,3 @@ fn cell_at(cells: [Text], column: Size?) -> Str {
 }
 
 fn one_line(text: Str) -> Text { text.words().list().join(" ") }
-
-// A time zone is ignored, since the time as it was written is the one that the writer lived.
-fn parse_date(cell: Str) -> (time.Date, MinuteOfDay)? {
-  if cell.find_in(separators) is not none { return none }  // The row has the wrong separator.
-
-  date = try time.Date.parse(try cell.bytes.slice(0, 10))
-  rest = cell.bytes[10..]
-  if rest.is_empty() { return (date, 0) }
-  if rest[0] is not ' ' | 'T' { return none }
-
-  zoned = rest[1..]
-  zone_at = zoned.find_where(byte => byte is 'Z' | '+' | '-') else zoned.size
-  if not is_zone(zoned[zone_at..]) { return none }
-
-  clock = try time.TimeOfDay.parse(zoned[..zone_at].trim())
-  (date, clock.hour * 60 + clock.minute)
-}
-
-const offset_characters = ascii_set("Z+-:0123456789")
-
-// An offset, which may have a name after it, as in +0000 UTC or +01:00[Europe/Paris]. Anything else
-// may be more of the row, or the end of a span such as 09:30-10:15 PM.
-fn is_zone(text: [u8]) -> Bool {
-  name = text[text.skip(0, offset_characters)..].trim()
-  if name.ends_with("AM") or name.ends_with("PM") { return false }
-  name.all(byte => byte is 'A'..='Z') or (name.starts_with("[") and name.ends_with("]"))
-}
-
-fn parse_size(cell: Str) -> EventSize? {
-  number = try cell.to_float()
-  if not (0.0 <= number <= 9e12) { return none }
-
-  // Other programs export sizes such as 0.30000000000000004, which have to be rounded.
-  EventSize.of(try (Amount.read(cell) else Amount.from_float(number, :half_even)))
-}
