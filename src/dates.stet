@@ -1,22 +1,73 @@
 // Reads the date and time in a log's cell.
+import scan { Scanner }
 import time
-import ./events { MinuteOfDay, separators }
+import ./events { MinuteOfDay, digits, separators }
+
+// Reads 2026-01-03, 2026/1/3, 3 Jan 2026 or January 3, 2026, and any time that follows.
+pub fn parse(cell: Str) -> (time.Date, MinuteOfDay)? {
+  var scanner = scan.new(cell)
+  date = try eat_date(edit scanner)
+  if scanner.is_at_end() { return (date, 0) }
+  if not (scanner.eat(" ") or scanner.eat("T")) { return none }
+  (date, try parse_time(scanner.rest))
+}
+
+const letters = ascii_set_where(byte => byte.is_letter())
+
+fn eat_date(edit scanner: Scanner) -> time.Date? {
+  first = scanner.eat_while(digits)
+  if first.is_empty() {
+    month = try month_named(scanner.eat_while(letters))
+    day = try day_or_month(try eat_after(edit scanner, " ", digits))
+    return time.Date.of(try full_year(try eat_after(edit scanner, ", ", digits)), month, day)
+  }
+
+  if eat_after(edit scanner, " ", letters) is some(name) {
+    year = try full_year(try eat_after(edit scanner, " ", digits))
+    return time.Date.of(year, try month_named(name), try day_or_month(first))
+  }
+
+  (second, third) = try eat_two_more_numbers(edit scanner)
+  time.Date.of(try full_year(first), try day_or_month(second), try day_or_month(third))
+}
+
+// The same mark has to come before both.
+fn eat_two_more_numbers(edit scanner: Scanner) -> (Str, Str)? {
+  mark = try ["/", ".", "-"].first_where(mark => scanner.rest.starts_with(mark))
+  second = try eat_after(edit scanner, mark, digits)
+  (second, try eat_after(edit scanner, mark, digits))
+}
+
+// The run of the set's characters that follows `mark`, or none if `mark` doesn't come next.
+fn eat_after(edit scanner: Scanner, mark: Str, set: AsciiSet) -> Str? {
+  if scanner.eat(mark) { scanner.eat_while(set) } else { none }
+}
+
+fn full_year(number: Str) -> Int? {
+  if number.size == 4 { number.to_int() } else { none }
+}
+
+fn day_or_month(number: Str) -> Int? {
+  if number.size <= 2 { number.to_int() } else { none }
+}
+
+fn month_named(word: Str) -> Int? {
+  if word.size < 3 { return none }
+  1 + try time.month_names.find_where(
+    name => name.first_bytes(word.size).equals_no_case_ascii(word)
+  )
+}
 
 // A time zone is ignored, since the time as it was written is the one that the writer lived.
-pub fn parse(cell: Str) -> (time.Date, MinuteOfDay)? {
-  if cell.find_in(separators) is not none { return none }  // The row has the wrong separator.
+fn parse_time(text: Str) -> MinuteOfDay? {
+  if text.find_in(separators) is not none { return none }  // The row has the wrong separator.
 
-  date = try time.Date.parse(try cell.bytes.slice(0, 10))
-  rest = cell.bytes[10..]
-  if rest.is_empty() { return (date, 0) }
-  if rest[0] is not ' ' | 'T' { return none }
-
-  zoned = rest[1..]
+  zoned = text.bytes
   zone_at = zoned.find_where(byte => byte is 'Z' | '+' | '-') else zoned.size
   if not is_zone(zoned[zone_at..]) { return none }
 
   clock = try time.TimeOfDay.parse(zoned[..zone_at].trim())
-  (date, clock.hour * 60 + clock.minute)
+  clock.hour * 60 + clock.minute
 }
 
 const offset_characters = ascii_set("Z+-:0123456789")

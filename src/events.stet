@@ -68,7 +68,7 @@ pub fn parse(written: Str) -> EventLog {
       fail BadRow { line: reader.line, problem: :bad_quotes }
     }
 
-    if header is none and log.events.is_empty() {
+    if header is none and log.events.is_empty() and not starts_with_date(reader.row) {
       names = reader.row.map(cell => cell.trim().lower_ascii())
       header = columns_named(names)
       if header is some(columns) {
@@ -123,17 +123,27 @@ fn after_quoted_cell(line: Str) -> Str {
 // A quote that's left open runs on to the next quote, which can make valid CSV. What tells it from
 // a label on several lines is that it has taken in a row's date.
 fn has_taken_a_row(cell: Str, separator: csv.Separator) -> Bool {
-  cell.has('\n') and cell.lines().any(line => {
-    line.split(separator).any(part => dates.parse(unicode.trim(part)) is not none)
-  })
+  cell.has('\n') and cell.lines().any(line => has_date(line.split(separator).list(), separator))
 }
 
-// A row that starts with a date is an event, even if its kind or label is the word "date".
-fn columns_named(names: [Text]) -> Columns? {
-  if names[0].bytes.slice(0, 10) is some(start) and time.Date.parse(start) is not none {
-    return none
+// Commas cut January 3, 2026 in two, so each part is also tried with the one before it.
+fn has_date(parts: [Str], separator: csv.Separator) -> Bool {
+  for at, part in parts {
+    if is_date(part) { return true }
+    if separator == ',' and at > 0 and is_date("{parts[at - 1]},{part}") { return true }
   }
 
+  false
+}
+
+fn is_date(text: Str) -> Bool { dates.parse(unicode.trim(text)) is not none }
+
+// A row that starts with a date is an event, even if its kind or label is the word "date".
+fn starts_with_date(row: [Text]) -> Bool { starts_with_iso_date(row[0].trim()) or is_date(row[0]) }
+
+fn starts_with_iso_date(text: Str) -> Bool { time.Date.parse(text.first_bytes(10)) is not none }
+
+fn columns_named(names: [Text]) -> Columns? {
   Columns {
     date: try names.find("date"),
     kind: names.find("kind"),
@@ -164,7 +174,7 @@ fn parse_row(cells: [Text], columns: Columns) -> Event {
   event
 }
 
-const digits = ascii_set("0123456789")
+pub const digits = ascii_set("0123456789")
 
 // `steps,10,432` can't be told from `film,1,300`, so both are read as a size and a label.
 fn may_have_split_size(cells: [Text], columns: Columns) -> Bool {

@@ -28,6 +28,18 @@ test "a quote that's left open is refused by its line, and takes no later row in
   expect parse(text) fails BadRow { line: 2, problem: :bad_quotes }
 }
 
+test "a quote that's left open is caught by a date in any form" {
+  date = each("2026/3/3", "3 Mar 2026", "March 3, 2026", "March 3, 2026 09:30")
+  separator = each(",", ";", "\t")
+  text = "kind|date|label\na|2026-03-02|\"Heroes\na|{date}|The 12\"".replace("|", separator)
+  expect parse(text) fails BadRow { line: 2, problem: :bad_quotes }
+}
+
+test "a label on several lines may mention a date in any form" {
+  date = each("2026/3/3", "3 Mar 2026", "March 3, 2026")
+  expect parse("2026-03-02,a,1,\"Due\nby {date}\"").events[0].label == "Due by {date}"
+}
+
 test "two ditto marks don't make one event of two" {
   expect parse("2026-03-01,a,1,Emma\n2026-03-02,a,1,\"\n2026-03-03,a,1,\"\n") fails BadRow {
     line: 2,
@@ -126,6 +138,12 @@ test "a first event whose kind or label is the word date isn't a header" {
   expect parse("2026-03-14,date\n2026-03-15,film").events.map(event => event.kind)
     == ["date", "film"]
   expect parse("2026-03-14,film,1,Date\n2026-03-15,film,1,2001-01-01").events.map(e => e.label)
+    == ["Date", "2001-01-01"]
+}
+
+test "a first event isn't a header, whatever the form of its date" {
+  date = each("2026/3/14", "14 Mar 2026", "\"March 14, 2026\"")
+  expect parse("{date},film,1,Date\n2026-03-15,film,1,2001-01-01").events.map(e => e.label)
     == ["Date", "2001-01-01"]
 }
 
