@@ -1,6 +1,7 @@
 // Reads the date and time in a log's cell.
 import scan { Scanner }
 import time
+import unicode
 import ./events { MinuteOfDay, digits, separators }
 
 // Reads 2026-01-03, 2026/1/3, 3 Jan 2026 or January 3, 2026, and any time that follows.
@@ -8,7 +9,7 @@ pub fn parse(cell: Str) -> (time.Date, MinuteOfDay)? {
   var scanner = scan.new(cell)
   date = try eat_date(edit scanner)
   if scanner.is_at_end() { return (date, 0) }
-  if not (scanner.eat(" ") or scanner.eat("T")) { return none }
+  if not (scanner.eat(" ") or scanner.eat(", ") or scanner.eat("T")) { return none }
   (date, try parse_time(scanner.rest))
 }
 
@@ -62,12 +63,36 @@ fn month_named(word: Str) -> Int? {
 fn parse_time(text: Str) -> MinuteOfDay? {
   if text.find_in(separators) is not none { return none }  // The row has the wrong separator.
 
-  zoned = text.bytes
-  zone_at = zoned.find_where(byte => byte is 'Z' | '+' | '-') else zoned.size
-  if not is_zone(zoned[zone_at..]) { return none }
+  zone_at = text.bytes.find_where(byte => byte is 'Z' | '+' | '-') else text.size
+  if not is_zone(text[zone_at..]) { return none }
 
-  clock = try time.TimeOfDay.parse(zoned[..zone_at].trim())
-  clock.hour * 60 + clock.minute
+  written = text[..zone_at].trim()
+  half = Half.from_name(written.last_bytes(2).lower_ascii()) else {
+    clock = try parse_clock(written)
+    return clock.hour * 60 + clock.minute
+  }
+
+  clock = try parse_clock(unicode.trim(written[..written.size - 2]))
+  (try hour_of_day(clock.hour, half)) * 60 + clock.minute
+}
+
+// The hour may have one digit.
+fn parse_clock(text: Str) -> time.TimeOfDay? {
+  if text.get(1) == ':' { time.TimeOfDay.parse("0{text}") } else { time.TimeOfDay.parse(text) }
+}
+
+type Half = am | pm
+
+fn hour_of_day(on_dial: Int, half: Half) -> Int? {
+  claim (result is not none) == (1 <= on_dial <= 12)
+
+  // It's the one hour in that half of the day at which the hand points there.
+  claim if result is some(hour) {
+    (hour - on_dial) % 12 == 0 and if half == :am { 0 <= hour < 12 } else { 12 <= hour < 24 }
+  }
+
+  if not (1 <= on_dial <= 12) { return none }
+  on_dial % 12 + if half == :pm { 12 } else { 0 }
 }
 
 const offset_characters = ascii_set("Z+-:0123456789")

@@ -53,3 +53,35 @@ test "a date that doesn't exist, or would have to be guessed, is refused" {
     )
   ) is none
 }
+
+test "a time may follow any date, after a space or a comma and a space" {
+  date = each("2026-01-03", "2026/1/3", "3 Jan 2026", "January 3, 2026")
+  (clock, minute) = each(
+    ("9:30", 570),
+    ("9:30:15 pm", 1290),
+    ("12:05 AM", 5),
+    ("12:05PM", 725),
+    ("09:30:59.5 Pm -0800", 1290),
+  )
+  expect parse("{date}{each(" ", ", ")}{clock}") == (day("2026-01-03"), minute)
+}
+
+test "each minute of the day is read from both clocks, with any space before AM or PM" {
+  space = each("", " ", "  ", "\u{a0}", "\u{2009}", "\u{202f}")
+  hours = [12, 1, 2, 3, 4, 5, 6, 7, 8, 9, 10, 11]
+  for minute in 0..1440 {
+    (hour, past) = (minute / 60, (minute % 60).zero_pad(2))
+    half = if minute < 720 { "AM" } else { "pm" }
+    expect parse_time("{hour}:{past}") == minute
+    expect parse_time("{hours[hour % 12]}:{past}{space}{half}") == minute
+  }
+}
+
+test "a time that no clock shows is refused" {
+  clock = each("13:00 PM", "13:00 AM", "0:30 PM", "24:00", "9:60", "9:3", "9 PM", "PM", "9:30 PMs")
+  expect parse("2026-01-03 {clock}") is none
+}
+
+test "a comma after a date needs a space and a time" {
+  expect parse("2026-01-03{each(",", ", ", ",9:30", ", 9:30, 10:15", ", novel")}") is none
+}

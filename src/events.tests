@@ -128,10 +128,15 @@ test "cells are never taken for part of a date" (zone: Zone, first: Cell, others
   expect log.events[1].kind == first.written
 }
 
-test "a time on the twelve-hour clock is refused, whatever its zone" (zone: Zone) {
-  expect parse(
-    "2026-03-14 12:30{zone.written}{each("", " ")}{each("AM", "PM", "pm")}"
-  ) fails BadRow { line: 1, problem: :bad_date }
+test "AM or PM is read before a zone, and refused after one" (zone: Zone) {
+  (half, minute) = each(("AM", 30), ("PM", 750), ("pm", 750))
+  space = each("", " ")
+  expect parse("2026-03-14 12:30{space}{half}{zone.written}").events[0].minute == minute
+  if zone == :unsaid { return }
+  expect parse("2026-03-14 12:30{zone.written}{space}{half}") fails BadRow {
+    line: 1,
+    problem: :bad_date,
+  }
 }
 
 test "a first event whose kind or label is the word date isn't a header" {
