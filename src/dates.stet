@@ -4,18 +4,29 @@ import time
 import unicode
 import ./events { MinuteOfDay, digits, separators }
 
-// Reads 2026-01-03, 2026/1/3, 3 Jan 2026 or January 3, 2026, and any time that follows.
-pub fn parse(cell: Str) -> (time.Date, MinuteOfDay)? {
+// Whether the day or the month comes first in 03/01/2026.
+pub type DateOrder = dmy | mdy
+
+// Reads 2026-01-03, 2026/1/3, 3 Jan 2026 or January 3, 2026, and any time that follows. It reads
+// 03/01/2026 only in a given order, since a guess could be overturned by a later row.
+pub fn parse(cell: Str, order: DateOrder? = none) -> (time.Date, MinuteOfDay)? {
   var scanner = scan.new(cell)
-  date = try eat_date(edit scanner)
+  date = try eat_date(edit scanner, order)
   if scanner.is_at_end() { return (date, 0) }
   if not (scanner.eat(" ") or scanner.eat(", ") or scanner.eat("T")) { return none }
   (date, try parse_time(scanner.rest))
 }
 
+// Whether the cell begins with three numbers, of which the last would be the year.
+pub fn needs_order(cell: Str) -> Bool {
+  var scanner = scan.new(cell)
+  first = scanner.eat_while(digits)
+  day_or_month(first) is not none and eat_two_more_numbers(edit scanner) is not none
+}
+
 const letters = ascii_set_where(byte => byte.is_letter())
 
-fn eat_date(edit scanner: Scanner) -> time.Date? {
+fn eat_date(edit scanner: Scanner, order: DateOrder?) -> time.Date? {
   first = scanner.eat_while(digits)
   if first.is_empty() {
     month = try month_named(scanner.eat_while(letters))
@@ -29,7 +40,17 @@ fn eat_date(edit scanner: Scanner) -> time.Date? {
   }
 
   (second, third) = try eat_two_more_numbers(edit scanner)
-  time.Date.of(try full_year(first), try day_or_month(second), try day_or_month(third))
+  if full_year(first) is some(year) {
+    return time.Date.of(year, try day_or_month(second), try day_or_month(third))
+  }
+
+  (day, month) = match try order {
+    :dmy => (first, second)
+    :mdy => (second, first)
+  }
+
+  year = if third.size == 2 { 2000 + try third.to_int() } else { try full_year(third) }
+  time.Date.of(year, try day_or_month(month), try day_or_month(day))
 }
 
 // The same mark has to come before both.

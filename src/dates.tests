@@ -85,3 +85,25 @@ test "a time that no clock shows is refused" {
 test "a comma after a date needs a space and a time" {
   expect parse("2026-01-03{each(",", ", ", ",9:30", ", 9:30, 10:15", ", novel")}") is none
 }
+
+test "a date of three numbers is read in the order that's given, and never without one" (
+  date: time.Date,
+) {
+  (mark, width) = (each("/", ".", "-"), each(1, 2))
+  (day, month) = (date.day.zero_pad(width), date.month.zero_pad(width))
+  (order, start) = each((DateOrder.dmy, [day, month]), (DateOrder.mdy, [month, day]))
+  written = "{start.join(mark)}{mark}{date.year.zero_pad(4)}"
+  expect parse(written, order) == (date, 0)
+  expect parse(written) is none and needs_order(written)
+  expect parse("{date}", order) == (date, 0) and not needs_order("{date}")
+}
+
+test "a year of two digits is from 2000 to 2099" {
+  (written, date) = each(("00", "2000-01-03"), ("26", "2026-01-03"), ("99", "2099-01-03"))
+  expect parse("3/1/{written}, 9:30 AM", :dmy) == (day(date), 570)
+}
+
+test "a date that doesn't fit the order is refused, and isn't tried in the other" {
+  expect parse("25/01/2026", :mdy) is none and parse("01/25/2026", :dmy) is none
+  expect parse(each("3/1/6", "3/1/026", "3/1", "3/1.26", "003/1/26", "3 Jan 26"), :dmy) is none
+}

@@ -2,7 +2,7 @@
 import csv
 import time
 import unicode
-import ./dates
+import ./dates { DateOrder }
 import ./sizes
 
 pub type Amount = Decimal(6)
@@ -33,11 +33,15 @@ pub spec fn is_in_order(events: [Event]) -> Bool {
 
 pub spec fn minutes_of(event: Event) -> Int { event.date.day_number() * 1440 + event.minute }
 
+// What the options say about how a log is written. None of it is ever guessed from the rows.
+pub data Format { date_order: DateOrder? = none }
+
 pub data BadRow { line: Int, problem: Problem }
 
 pub table Problem | message: Str {
   bad_quotes      | "a quoted cell isn't closed properly"
   bad_date        | "expected a date such as 2026-03-14 or 2026-03-14 09:30"
+  no_date_order   | "say whether the day or the month comes first, with --date-order dmy or mdy"
   bad_size        | "expected a size from 0 to 9,000,000,000,000, such as 320 or 2.5"
   too_many_cells  | "there are more cells than the header has"
 }
@@ -53,9 +57,10 @@ const default_columns = Columns { date: 0, kind: 1, size: 2, label: 3, count: 4 
 pub const column_names: List<Text> = ["date", "kind", "size", "label"]
 pub const separators = ascii_set(",;\t")
 
-pub fn parse(written: Str) -> EventLog {
+pub fn parse(written: Str, format: Format = Format {}) -> EventLog {
   claim if succeeds { is_in_order(result.events) }
 
+  order = format.date_order
   text = with_plain_line_ends(written)
   separator = separator_of(text)
   leniency = csv.Leniency { quotes: :allow_bare, trim_around_quotes: true }
@@ -64,11 +69,11 @@ pub fn parse(written: Str) -> EventLog {
   var header: Columns? = none
   while reader.next() catch _ { fail BadRow { line: reader.line, problem: :bad_quotes } } {
     if reader.row.all(cell => cell.is_blank()) { continue }
-    if reader.row.any(cell => has_taken_a_row(cell, separator)) {
+    if reader.row.any(cell => has_taken_a_row(cell, separator, order)) {
       fail BadRow { line: reader.line, problem: :bad_quotes }
     }
 
-    if header is none and log.events.is_empty() and not starts_with_date(reader.row) {
+    if header is none and log.events.is_empty() and not starts_with_date(reader.row, order) {
       names = reader.row.map(cell => cell.trim().lower_ascii())
       header = columns_named(names)
       if header is some(columns) {
@@ -83,7 +88,10 @@ pub fn parse(written: Str) -> EventLog {
     // Without a header the label comes last, so a comma in it needs no quotes.
     cells = if header is none { with_label_joined(reader.row, separator) } else { copy reader.row }
     columns = header else default_columns
-    event = parse_row(cells, columns) catch problem { fail BadRow { line: reader.line, problem } }
+    event = parse_row(cells, columns, format) catch problem {
+      fail BadRow { line: reader.line, problem }
+    }
+
     log.events.push(event)
     if separator == ',' and may_have_split_size(cells, columns) {
       log.suspect_lines.push(reader.line)
@@ -122,24 +130,29 @@ fn after_quoted_cell(line: Str) -> Str {
 
 // A quote that's left open runs on to the next quote, which can make valid CSV. What tells it from
 // a label on several lines is that it has taken in a row's date.
-fn has_taken_a_row(cell: Str, separator: csv.Separator) -> Bool {
-  cell.has('\n') and cell.lines().any(line => has_date(line.split(separator).list(), separator))
+fn has_taken_a_row(cell: Str, separator: csv.Separator, order: DateOrder?) -> Bool {
+  cell.has('\n')
+    and cell.lines().any(line => has_date(line.split(separator).list(), separator, order))
 }
 
 // Commas cut January 3, 2026 in two, so each part is also tried with the one before it.
-fn has_date(parts: [Str], separator: csv.Separator) -> Bool {
+fn has_date(parts: [Str], separator: csv.Separator, order: DateOrder?) -> Bool {
   for at, part in parts {
-    if is_date(part) { return true }
-    if separator == ',' and at > 0 and is_date("{parts[at - 1]},{part}") { return true }
+    if is_date(part, order) { return true }
+    if separator == ',' and at > 0 and is_date("{parts[at - 1]},{part}", order) { return true }
   }
 
   false
 }
 
-fn is_date(text: Str) -> Bool { dates.parse(unicode.trim(text)) is not none }
+fn is_date(text: Str, order: DateOrder?) -> Bool {
+  dates.parse(unicode.trim(text), order) is not none
+}
 
 // A row that starts with a date is an event, even if its kind or label is the word "date".
-fn starts_with_date(row: [Text]) -> Bool { starts_with_iso_date(row[0].trim()) or is_date(row[0]) }
+fn starts_with_date(row: [Text], order: DateOrder?) -> Bool {
+  starts_with_iso_date(row[0].trim()) or is_date(row[0], order)
+}
 
 fn starts_with_iso_date(text: Str) -> Bool { time.Date.parse(text.first_bytes(10)) is not none }
 
@@ -160,9 +173,9 @@ fn with_label_joined(cells: [Text], separator: csv.Separator) -> List<Text> {
   joined
 }
 
-fn parse_row(cells: [Text], columns: Columns) -> Event {
+fn parse_row(cells: [Text], columns: Columns, format: Format) -> Event {
   if cells.size > columns.count { fail Problem.too_many_cells }
-  (date, minute) = dates.parse(cell_at(cells, columns.date)) else fail Problem.bad_date
+  (date, minute) = parse_date(cell_at(cells, columns.date), format.date_order)
   var event = Event { date, minute, label: one_line(cell_at(cells, columns.label)) }
 
   kind = one_line(cell_at(cells, columns.kind))
@@ -172,6 +185,12 @@ fn parse_row(cells: [Text], columns: Columns) -> Event {
   if not size.is_empty() { event.size = sizes.parse(size) else fail Problem.bad_size }
 
   event
+}
+
+fn parse_date(cell: Str, order: DateOrder?) -> (time.Date, MinuteOfDay) {
+  if dates.parse(cell, order) is some(when) { return when }
+  if order is none and dates.needs_order(cell) { fail Problem.no_date_order }
+  fail Problem.bad_date
 }
 
 pub const digits = ascii_set("0123456789")

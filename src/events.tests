@@ -35,6 +35,12 @@ test "a quote that's left open is caught by a date in any form" {
   expect parse(text) fails BadRow { line: 2, problem: :bad_quotes }
 }
 
+test "a date of three numbers shows an open quote only if such dates are being read" {
+  text = "2026-03-02,a,1,\"Heroes\n3/3/26,a,1,The 12\""
+  expect parse(text, Format { date_order: :dmy }) fails BadRow { line: 1, problem: :bad_quotes }
+  expect parse(text).events[0].label == "Heroes 3/3/26,a,1,The 12"
+}
+
 test "a label on several lines may mention a date in any form" {
   date = each("2026/3/3", "3 Mar 2026", "March 3, 2026")
   expect parse("2026-03-02,a,1,\"Due\nby {date}\"").events[0].label == "Due by {date}"
@@ -147,9 +153,9 @@ test "a first event whose kind or label is the word date isn't a header" {
 }
 
 test "a first event isn't a header, whatever the form of its date" {
-  date = each("2026/3/14", "14 Mar 2026", "\"March 14, 2026\"")
-  expect parse("{date},film,1,Date\n2026-03-15,film,1,2001-01-01").events.map(e => e.label)
-    == ["Date", "2001-01-01"]
+  date = each("2026/3/14", "14 Mar 2026", "\"March 14, 2026\"", "14.3.26")
+  log = parse("{date},film,1,Date\n2026-03-15,film,1,2001-01-01", Format { date_order: :dmy })
+  expect log.events.map(event => event.label) == ["Date", "2001-01-01"]
 }
 
 test "no row is lost in a log with mixed line ends" {
@@ -169,8 +175,14 @@ test "a size is rounded to six places" {
 }
 
 test "a bad row is refused by its line" {
-  date = each("2026-02-30", "14/03/2026", "2026-03-14 25:00", "2026-03-14x09:30", "date", ",a")
+  date = each("2026-02-30", "2026-03-14 25:00", "2026-03-14x09:30", "date", ",a")
   expect parse("2026-03-01\n\n{date}") fails BadRow { line: 3, problem: :bad_date }
+
+  expect parse("2026-03-01\n\n14/03/2026") fails BadRow { line: 3, problem: :no_date_order }
+  expect parse("14/03/2026", Format { date_order: :mdy }) fails BadRow {
+    line: 1,
+    problem: :bad_date,
+  }
 
   size = each("-1", "lots", "nan", "inf", "1e13")
   expect parse("2026-03-14,a,{size}") fails BadRow { line: 1, problem: :bad_size }

@@ -2,7 +2,8 @@
 import cli
 import io
 import system
-import ./events { BadRow, Event }
+import ./dates { DateOrder }
+import ./events { BadRow, Event, Format }
 import ./flow { Eruption, Refusal, Sheet }
 import ./invent
 import ./listing
@@ -12,22 +13,24 @@ import ./scale { Spoon }
 // Turns a dated log into cut-paper posters of a science fair eruption, a sheet for each month.
 // With no log, it invents one.
 data Options {
-  log: cli.FileOrDash?,   // CSV rows of date, kind, size and label, or - for standard input
-  out: cli.File?,         // the folder to save in (default: posters, or posters/invented)
-  title: Text = "",       // what the log is of, for the heading
-  spoon: Spoon?,          // the size of one spoonful (default: to suit the first sheet)
-  sheets: Count?,         // how many sheets to save (default: up to the last event, or 6 invented)
-  print: Count?,          // print this one sheet, and save nothing
-  list: Bool,             // print the events as they were read, and save nothing
-  invent: invent.Topic?,  // what an invented log is about (default: books)
-  seed: Int?,             // invent a different log (default: 1)
+  log: cli.FileOrDash?,    // CSV rows of date, kind, size and label, or - for standard input
+  out: cli.File?,          // the folder to save in (default: posters, or posters/invented)
+  title: Text = "",        // what the log is of, for the heading
+  spoon: Spoon?,           // the size of one spoonful (default: to suit the first sheet)
+  sheets: Count?,          // how many sheets to save (default: up to the last event, or 6 invented)
+  print: Count?,           // print this one sheet, and save nothing
+  date_order: DateOrder?,  // whether 03/01/2026 has its day or its month first
+  list: Bool,              // print the events as they were read, and save nothing
+  invent: invent.Topic?,   // what an invented log is about (default: books)
+  seed: Int?,              // invent a different log (default: 1)
 }
   where print is none or (out is none and sheets is none),
     "--print can't go with --out or --sheets",
     not list or (print is none and out is none and sheets is none),
     "--list can't go with --print, --out or --sheets",
     log is none or (invent is none and seed is none), "--invent and --seed can't go with a log",
-    log is not none or not list, "--list needs a log"
+    log is not none or (not list and date_order is none),
+    "--list and the options for reading an export need a log"
 
 Options is cli.Cli {
   log as "LOG",
@@ -36,17 +39,20 @@ Options is cli.Cli {
   spoon as "--spoon SIZE",
   sheets as "--sheets N",
   print as "--print N",
+  date_order as "--date-order",
   invent as "--invent",
   seed as "--seed N"
 }
 
 type Count = Int where 1 <= it <= 120_000  // There are no more months than this.
 
+fn Options.format(self) -> Format { Format { date_order: @date_order } }
+
 fn warn(message: Str) { io.print_error("volcano: {message}") }
 
-fn read_log(log: cli.FileOrDash) -> List<Event> {
+fn read_log(log: cli.FileOrDash, format: Format) -> List<Event> {
   bytes = io.reader_or_stdin(log.path()).read_all()
-  parsed = events.parse(bytes.utf8() else fail NotText {})
+  parsed = events.parse(bytes.utf8() else fail NotText {}, format)
   for name in parsed.ignored_columns {
     reason = if events.column_names.has(name) {
       "since an earlier one has that name"
@@ -111,14 +117,14 @@ fn save_if_changed(path: Path, svg: Str) -> Outcome {
   if is_new { :new } else { :redrawn }
 }
 
-fn list_log(log: cli.FileOrDash) {
-  read = read_log(log)
+fn list_log(log: cli.FileOrDash, options: Options) {
+  read = read_log(log, options.format())
   if read.is_empty() { fail Refusal.no_events }
   for line in listing.lines(read) { Console.print(line) }
 }
 
 fn draw_log(log: cli.FileOrDash, options: Options) {
-  eruption = Eruption.new(read_log(log), options.spoon)
+  eruption = Eruption.new(read_log(log, options.format()), options.spoon)
   if options.print is some(number) { return print_sheet(eruption, number, options.title) }
   folder: Path = options.out?.path() else "posters"
   save_sheets(eruption, options.sheets else eruption.sheet_count(), folder, options.title)
@@ -139,7 +145,7 @@ fn draw_invented(options: Options) {
 
 fn run(options: Options) {
   log = options.log else return draw_invented(options)
-  if options.list { list_log(log) } else { draw_log(log, options) }
+  if options.list { list_log(log, options) } else { draw_log(log, options) }
 }
 
 fn explain(refusal: Refusal) -> Text {

@@ -410,8 +410,19 @@ test "--list can't go with an option for sheets" with scenarios {
   })
 }
 
+test "a date that could be in either order is refused until I say which" with scenarios {
+  with_tool(() => {
+    goals = "date,kind\n2026/1/3,league\n25/01/2026,cup\n"
+    expect run_command("-", input: goals) == refusal(
+      "line 3: say whether the day or the month comes first, with --date-order dmy or mdy"
+    )
+    expect run_command("- --date-order dmy", input: goals)
+      == CommandResult { stdout: "posters/sheet-001.svg: January 2026, 2 events (new)\n" }
+  })
+}
+
 test "an option for reading a log needs one" with scenarios {
-  option = "--list"
+  option = each("--list", "--date-order dmy")
   with_tool(() => {
     result = run_command(option)
     expect result.exit_code == 2 and result.stdout == "" and result.stderr.contains("a log")
