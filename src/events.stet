@@ -42,6 +42,7 @@ pub table Problem | message: Str {
   bad_quotes      | "a quoted cell isn't closed properly"
   bad_date        | "expected a date such as 2026-03-14 or 2026-03-14 09:30"
   no_date_order   | "say whether the day or the month comes first, with --date-order dmy or mdy"
+  unclear_comma   | "it isn't clear whether the comma ends the date, so put the date's cell in quotes"
   bad_size        | "expected a size from 0 to 9,000,000,000,000, such as 320 or 2.5"
   too_many_cells  | "there are more cells than the header has"
 }
@@ -62,7 +63,8 @@ pub fn parse(written: Str, format: Format = Format {}) -> EventLog {
 
   order = format.date_order
   text = with_plain_line_ends(written)
-  separator = separator_of(text)
+  lines = text.lines()
+  separator = separator_of(lines, order)
   leniency = csv.Leniency { quotes: :allow_bare, trim_around_quotes: true }
   strict = csv.repair(text, separator, leniency)
   var reader = csv.reader(strict, separator), log = EventLog { events: [] }
@@ -92,6 +94,10 @@ pub fn parse(written: Str, format: Format = Format {}) -> EventLog {
       fail BadRow { line: reader.line, problem }
     }
 
+    if header is none and has_unclear_comma(lines[reader.line - 1], separator, order) {
+      fail BadRow { line: reader.line, problem: :unclear_comma }
+    }
+
     log.events.push(event)
     if separator == ',' and may_have_split_size(cells, columns) {
       log.suspect_lines.push(reader.line)
@@ -108,17 +114,39 @@ fn with_plain_line_ends(text: Str) -> Text {
 }
 
 // Only the first separator counts, so that rows added later can't change how earlier ones are read.
-fn separator_of(text: Str) -> csv.Separator {
-  for line in text.trim_prefix("\u{feff}").split('\n') {
-    match after_quoted_cell(line.trim()).bytes.first_where(byte => separators.has(byte)) {
-      some(';') => return ';'
-      some('\t') => return '\t'
-      some(_) => return ','
-      none => {}
-    }
+fn separator_of(lines: [Str], order: DateOrder?) -> csv.Separator {
+  for line in lines {
+    if first_separator(line, order) is some(separator) { return separator }
   }
 
   ','
+}
+
+fn first_separator(line: Str, order: DateOrder?) -> csv.Separator? {
+  rest = after_quoted_cell(after_date(line.trim(), order))
+  match try rest.bytes.first_where(byte => separators.has(byte)) {
+    ';' => ';'
+    '\t' => '\t'
+    else => ','
+  }
+}
+
+const other_separators = ascii_set(";\t")
+
+// Skips a date that a semicolon or a tab ends, since it may have commas in it. But a comma after
+// 2026-01-03 has always ended the cell, and logs that are drawn mustn't change.
+fn after_date(line: Str, order: DateOrder?) -> Str {
+  end = line.find_in(other_separators) else return line
+  cell = unicode.trim(line[..end])
+  if not starts_with_iso_date(cell) and is_date(cell, order) { line[end..] } else { line }
+}
+
+// The comma in `3 Jan 2026, 9:30;a` can end the date or be part of it. With no header, a new first
+// row could change which, so such a row has to be read as it would be by itself.
+fn has_unclear_comma(line: Str, separator: csv.Separator, order: DateOrder?) -> Bool {
+  first_separator(line, order) is some(own)
+    and own != separator
+    and dates.parse(unicode.trim(line).cut(',').0, order) is not none
 }
 
 // What follows a line's first cell if that's quoted, and otherwise the whole line.

@@ -79,6 +79,42 @@ test "a row that has only a date doesn't stop later ones from using semicolons o
   expect parse(text).events.map(event => event.kind) == ["event", "novel"]
 }
 
+test "a comma inside a date isn't the separator" {
+  (date, minute) =
+    each(("March 1, 2026", 0), ("March 1, 2026, 9:30 PM", 1290), ("1 Mar 2026, 9:30", 570))
+  expect parse("{date};novel;320".replace(";", each(";", "\t"))).events
+    == [Event { date: day("2026-03-01"), minute, kind: "novel", size: 320 }]
+}
+
+test "a comma after a plain date ends it as it always has, unless there's a header or quotes" {
+  expect parse("2026-03-01, 9:30;novel").events[0].kind == "9:30;novel"
+  expect parse("2026-03-01;a\n2026-03-01, 9:30;novel") fails BadRow {
+    line: 2,
+    problem: :unclear_comma,
+  }
+
+  expect parse(each("date;kind\n2026-03-01, 9:30;novel", "\"2026-03-01, 9:30\";novel")).events
+    == [Event { date: day("2026-03-01"), minute: 570, kind: "novel" }]
+}
+
+test "a tab after a date is still only space, in a log that has commas" {
+  expect parse("2026-03-01,a\n2026-03-02\t,b").events[1].kind == "b"
+}
+
+test "a new first row never changes how an older one is read" {
+  older = each("2026-03-01", "1 Mar 2026", "March 1, 2026", "\"March 1, 2026\"")
+    + each("", " 9:30", ", 9:30")
+    + each("", ",a", ";a", "\ta", ";a, b", ",a;b")
+  newer = "2026-04-01{each("", ",a", ";a", "\ta")}"
+  before = parse(older) catch _ { return }
+  after = parse("{newer}\n{older}") catch refused {
+    expect refused.line == 2
+    return
+  }
+
+  expect after.events[..1] == before.events
+}
+
 test "a comma inside a header's quotes isn't the separator" {
   log = parse("\"Title, in full\";Date\nEmma;2026-03-14\n")
   expect log.events == [Event { date: day("2026-03-14") }]
