@@ -81,7 +81,7 @@ fn month_named(word: Str) -> Int? {
 }
 
 // A time zone is ignored, since the time as it was written is the one that the writer lived.
-fn parse_time(text: Str) -> MinuteOfDay? {
+pub fn parse_time(text: Str) -> MinuteOfDay? {
   if text.find_in(separators) is not none { return none }  // The row has the wrong separator.
 
   zone_at = text.bytes.find_where(byte => byte is 'Z' | '+' | '-') else text.size

@@ -2,6 +2,7 @@
 import csv
 import time
 import unicode
+import ./choices { Choices }
 import ./dates { DateOrder }
 import ./sizes
 
@@ -34,7 +35,7 @@ pub spec fn is_in_order(events: [Event]) -> Bool {
 pub spec fn minutes_of(event: Event) -> Int { event.date.day_number() * 1440 + event.minute }
 
 // What the options say about how a log is written. None of it is ever guessed from the rows.
-pub data Format { date_order: DateOrder? = none }
+pub data Format { choices: Choices = Choices {}, date_order: DateOrder? = none }
 
 pub data BadRow { line: Int, problem: Problem }
 
@@ -43,12 +44,20 @@ pub table Problem | message: Str {
   bad_date        | "expected a date such as 2026-03-14 or 2026-03-14 09:30"
   no_date_order   | "say whether the day or the month comes first, with --date-order dmy or mdy"
   unclear_comma   | "it isn't clear whether the comma ends the date, so put the date's cell in quotes"
+  bad_time        | "expected a time such as 9:30, 21:30 or 9:30 PM"
   bad_size        | "expected a size from 0 to 9,000,000,000,000, such as 320 or 2.5"
   too_many_cells  | "there are more cells than the header has"
 }
 
 // Where each field is in a row.
-data Columns { date: Size, kind: Size?, size: Size?, label: Size?, count: Size }
+pub data Columns {
+  date: Size,
+  time: Size? = none,
+  kind: Size?,
+  size: Size?,
+  label: Size?,
+  count: Size,
+}
 
 fn Columns.reads(self, at: Size) -> Bool {
   at == @date or at == @kind or at == @size or at == @label
@@ -73,6 +82,11 @@ pub fn parse(written: Str, format: Format = Format {}) -> EventLog {
     if reader.row.all(cell => cell.is_blank()) { continue }
     if reader.row.any(cell => has_taken_a_row(cell, separator, order)) {
       fail BadRow { line: reader.line, problem: :bad_quotes }
+    }
+
+    if header is none and format.choices.names_a_column() {
+      header = format.choices.columns_in(reader.row)
+      continue
     }
 
     if header is none and log.events.is_empty() and not starts_with_date(reader.row, order) {
@@ -205,6 +219,11 @@ fn parse_row(cells: [Text], columns: Columns, format: Format) -> Event {
   if cells.size > columns.count { fail Problem.too_many_cells }
   (date, minute) = parse_date(cell_at(cells, columns.date), format.date_order)
   var event = Event { date, minute, label: one_line(cell_at(cells, columns.label)) }
+
+  clock = cell_at(cells, columns.time)
+  if not clock.is_blank() {
+    event.minute = dates.parse_time(clock) else fail Problem.bad_time
+  }
 
   kind = one_line(cell_at(cells, columns.kind))
   if not kind.is_empty() { event.kind = kind }

@@ -107,7 +107,7 @@ test "a new first row never changes how an older one is read" {
     + each("", ",a", ";a", "\ta", ";a, b", ",a;b")
   newer = "2026-04-01{each("", ",a", ";a", "\ta")}"
   before = parse(older) catch _ { return }
-  after = parse("{newer}\n{older}") catch refused {
+  after = parse("{newer}\n{older}") catch BadRow(refused) {
     expect refused.line == 2
     return
   }
@@ -162,7 +162,7 @@ test "cells are never taken for part of a date" (zone: Zone, first: Cell, others
   (usual, stray) = (each(separators), each(separators))
   cells = ([first] + others.first_items(2)).map(cell => cell.written).join(stray)
   text = "2026-03-01{usual}a\n2026-03-14 09:30{zone.written}{stray}{cells}"
-  log = parse(text) catch refused {
+  log = parse(text) catch BadRow(refused) {
     expect refused.line == 2 and (stray != usual or refused.problem == :bad_size)
     return
   }
@@ -271,7 +271,7 @@ test "each row is its own event, or the first that can't be read is refused by i
     text.add("{names.map(name => copy cells[name]).join(separator)}\n")
   }
 
-  log = parse(text) catch refused {
+  log = parse(text) catch BadRow(refused) {
     expect refused.line == first_bad_line
     return
   }

@@ -2,6 +2,7 @@
 import cli
 import io
 import system
+import ./choices { Choices, MissingColumn }
 import ./dates { DateOrder }
 import ./events { BadRow, Event, Format }
 import ./flow { Eruption, Refusal, Sheet }
@@ -19,6 +20,11 @@ data Options {
   spoon: Spoon?,           // the size of one spoonful (default: to suit the first sheet)
   sheets: Count?,          // how many sheets to save (default: up to the last event, or 6 invented)
   print: Count?,           // print this one sheet, and save nothing
+  date: Text?,             // the name of an export's column of dates (default: date)
+  time: Text?,             // its column of times, if they're apart from the dates
+  kind: Text?,             // its column of kinds (default: kind)
+  size: Text?,             // its column of sizes (default: size)
+  label: Text?,            // its column of labels (default: label)
   date_order: DateOrder?,  // whether 03/01/2026 has its day or its month first
   list: Bool,              // print the events as they were read, and save nothing
   invent: invent.Topic?,   // what an invented log is about (default: books)
@@ -29,7 +35,10 @@ data Options {
     not list or (print is none and out is none and sheets is none),
     "--list can't go with --print, --out or --sheets",
     log is none or (invent is none and seed is none), "--invent and --seed can't go with a log",
-    log is not none or (not list and date_order is none),
+    log is not none
+      or (not list
+        and date_order is none
+        and [date, time, kind, size, label].all(name => name is none)),
     "--list and the options for reading an export need a log"
 
 Options is cli.Cli {
@@ -39,6 +48,11 @@ Options is cli.Cli {
   spoon as "--spoon SIZE",
   sheets as "--sheets N",
   print as "--print N",
+  date as "--date COLUMN",
+  time as "--time COLUMN",
+  kind as "--kind COLUMN",
+  size as "--size COLUMN",
+  label as "--label COLUMN",
   date_order as "--date-order",
   invent as "--invent",
   seed as "--seed N"
@@ -46,7 +60,10 @@ Options is cli.Cli {
 
 type Count = Int where 1 <= it <= 120_000  // There are no more months than this.
 
-fn Options.format(self) -> Format { Format { date_order: @date_order } }
+fn Options.format(self) -> Format {
+  choices = Choices { date: @date, time: @time, kind: @kind, size: @size, label: @label }
+  Format { choices, date_order: @date_order }
+}
 
 fn warn(message: Str) { io.print_error("volcano: {message}") }
 
@@ -156,6 +173,11 @@ fn explain(refusal: Refusal) -> Text {
   }
 }
 
+fn explain_missing(missing: MissingColumn) -> Text {
+  names = missing.header.map(name => "\"{name.trim()}\"").join(", ")
+  "there's no column \"{missing.name}\" in the header, which has {names}"
+}
+
 fn report(exit_code: u8, message: Str) -> u8 {
   io.report(exit_code, "volcano: {system.unquoted_line(message)}")
 }
@@ -178,6 +200,7 @@ fn run_command_line() -> u8 {
     return match failure {
       NotText(_) => report(1, "the log isn't UTF-8 text")
       BadRow(row) => report(1, "line {row.line}: {row.problem.message}")
+      MissingColumn(missing) => report(2, explain_missing(missing))
       Refusal(refusal) => report(1, explain(refusal))
       io.Error(error) => report(2, "{error}")
     }

@@ -421,8 +421,27 @@ test "a date that could be in either order is refused until I say which" with sc
   })
 }
 
+test "options name an export's columns, and the rest get no warning" with scenarios {
+  with_tool(() => {
+    export = "Title,Binding,Pages,Day,At,Stars\nEmma,Paperback,474,2026/01/03,9:30 PM,5\n"
+    options = "--date Day --time At --kind Binding --size Pages --label Title"
+    expect run_command("- {options} --list", input: export)
+      == CommandResult { stdout: "date,kind,size,label\n2026-01-03 21:30,Paperback,474,Emma\n" }
+  })
+}
+
+test "a column that's missing is named, beside those that the header has" with scenarios {
+  with_tool(() => {
+    shelf = "Title,Number of Pages,Date Read\nEmma,474,2026/01/03\n"
+    names = `"Title", "Number of Pages", "Date Read"`
+    expect run_command("- --date 'Date Read' --size Length", input: shelf)
+      == refusal("there's no column \"Length\" in the header, which has {names}", 2)
+  })
+}
+
 test "an option for reading a log needs one" with scenarios {
-  option = each("--list", "--date-order dmy")
+  option =
+    each("--list", "--date-order dmy", "--date a", "--time a", "--kind a", "--size a", "--label a")
   with_tool(() => {
     result = run_command(option)
     expect result.exit_code == 2 and result.stdout == "" and result.stderr.contains("a log")

@@ -1,0 +1,62 @@
+import ./events { BadRow, Event, EventLog, Format }
+import ./helpers { day }
+
+fn read(log: Str, choices: Choices) -> EventLog { events.parse(log, Format { choices }) }
+
+test "names match whatever their case or spaces, and the first of two alike is used" {
+  log = "\u{feff}\nId,\" DATE read\u{a0}\",Länge,Date Read,länge\n7,2026/1/3,474,2026/2/2,9"
+  expect read(log, Choices { date: "Date Read", size: " LÄNGE " })
+    == EventLog { events: [Event { date: day("2026-01-03"), size: 474 }] }
+}
+
+test "a field that isn't named uses its usual column, but a time isn't read" {
+  log = "Label,Title,Time,Size,Kind,Date\nold,Emma,9:30,474,novel,2026-01-03"
+  expect read(log, Choices { label: "Title" }).events
+    == [Event { date: day("2026-01-03"), kind: "novel", size: 474, label: "Emma" }]
+}
+
+test "if a column is named, the first row is the header even if it starts with a date" {
+  expect read("3 Jan 2026,date\n7,2026-01-04", Choices { date: "date" }).events
+    == [Event { date: day("2026-01-04") }]
+}
+
+test "a needed column that's missing is refused by its name" {
+  (choices, wanted) = each(
+    (Choices { kind: "Title" }, "date"),
+    (Choices { date: "Day" }, "Day"),
+    (Choices { date: "Read", time: "time" }, "time"),
+    (Choices { date: "Read", kind: "kind" }, "kind"),
+    (Choices { date: "Read", size: "Length" }, "Length"),
+    (Choices { date: "Read", label: "Name" }, "Name"),
+  )
+  _ = read("Title,Read\nEmma,2026-01-03", choices) catch MissingColumn(missing) {
+    expect missing == MissingColumn { name: wanted, header: ["Title", "Read"] }
+    return
+  }
+
+  panic("the log was read")
+}
+
+test "a time cell replaces the date's time, unless it's blank" {
+  (cells, minute) = each(
+    ("2026-01-03 6:10,18:05", 1085),
+    ("2026-01-03 6:10,12:00 AM", 0),
+    ("2026-01-03, 7:45 pm ", 1185),
+    ("2026-01-03 6:10, ", 370),
+    ("2026-01-03 6:10", 370),
+  )
+  expect read("date,at\n{cells}", Choices { time: "at" }).events
+    == [Event { date: day("2026-01-03"), minute }]
+}
+
+test "a bad time is refused by its line, in either cell" {
+  choices = Choices { time: "at" }
+  expect read(
+    "date,at\n2026-01-03,{each("noon", "13:00 PM", "2026-01-03")}",
+    choices,
+  ) fails BadRow { line: 2, problem: :bad_time }
+  expect read("date,at\n2026-01-03 25:00,9:30", choices) fails BadRow {
+    line: 2,
+    problem: :bad_date,
+  }
+}
