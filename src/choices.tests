@@ -1,4 +1,4 @@
-import ./events { BadRow, Event, EventLog, Format }
+import ./events { BadRow, Event, EventLog, Format, Problem }
 import ./helpers { day }
 
 fn read(log: Str, choices: Choices) -> EventLog { events.parse(log, Format { choices }) }
@@ -28,6 +28,7 @@ test "a needed column that's missing is refused by its name" {
     (Choices { date: "Read", kind: "kind" }, "kind"),
     (Choices { date: "Read", size: "Length" }, "Length"),
     (Choices { date: "Read", label: "Name" }, "Name"),
+    (Choices { date: "Read", only: ["Title", "Shelf=read"] }, "Shelf"),
   )
   _ = read("Title,Read\nEmma,2026-01-03", choices) catch MissingColumn(missing) {
     expect missing == MissingColumn { name: wanted, header: ["Title", "Read"] }
@@ -59,4 +60,51 @@ test "a bad time is refused by its line, in either cell" {
     line: 2,
     problem: :bad_date,
   }
+}
+
+const baby: Str = """
+  Type,date,label,Side
+  Feed,2026-01-01,a,left
+   FEED ,2026-01-02,b,
+  Top-up,2026-01-03,c,x=y
+  ,,,
+  Feeding,2026-01-04,d,left
+  Sleep,2026-01-05,e
+  """
+
+test "a row is kept if it passes a test on each column that's tested, and is otherwise counted" {
+  (only, labels) = each(
+    ("type = feed", "ab"),
+    ("Side", "acd"),
+    ("Side=", "be"),
+    ("Side=x=y", "c"),
+    ("Type=Feed| TYPE=top-up", "abc"),
+    ("Type=Feed|Side|Type=Top-up", "ac"),
+    ("Side=left|Side", "acd"),
+    ("Type=Nappy", ""),
+  )
+  log = read(baby, Choices { only: only.split('|').map(test => Text(test)) })
+  expect log.events.map(event => event.label).join("") == labels
+  expect log.left_out == 5 - labels.size and log.ignored_columns == []
+}
+
+test "a row that's left out needs no sound date or size, and isn't suspect" {
+  log = "kind,date,size,label\nnap,,soundly\nnap,25/01/2026,10,432\nfeed,2026-01-03"
+  expect read(log, Choices { only: ["kind=feed"] })
+    == EventLog { events: [Event { date: day("2026-01-03"), kind: "feed" }], left_out: 2 }
+}
+
+test "a row that would be left out is still refused for broken quotes or too many cells" {
+  (row, wanted) = each(
+    ("nap,,a,b", Problem.too_many_cells),
+    ("nap,,\"a", Problem.bad_quotes),
+    ("nap,,\"a\nfeed,3 Jan 2026,12\"", Problem.bad_quotes),
+  )
+  log = "kind,date,label\nnap\n{row}"
+  _ = read(log, Choices { only: ["kind=feed"] }) catch BadRow(refused) {
+    expect refused == BadRow { line: 3, problem: wanted }
+    return
+  }
+
+  panic("the log was read")
 }

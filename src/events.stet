@@ -2,7 +2,7 @@
 import csv
 import time
 import unicode
-import ./choices { Choices }
+import ./choices { CellTest, Choices }
 import ./dates { DateOrder }
 import ./sizes
 
@@ -22,6 +22,7 @@ pub type MinuteOfDay = Int where 0 <= it < 1440
 // The events are in order of time, and those at the same time keep the order of their rows.
 pub data EventLog {
   events: List<Event>,
+  left_out: Size = 0,  // How many rows `--only` didn't keep.
   ignored_columns: List<Text> = [],
   suspect_lines: List<Int> = [],  // The rows whose size may have been split at a thousands comma.
 }
@@ -49,7 +50,7 @@ pub table Problem | message: Str {
   too_many_cells  | "there are more cells than the header has"
 }
 
-// Where each field is in a row.
+// Where each field is in a row, and the tests that say whether the row is kept.
 pub data Columns {
   date: Size,
   time: Size? = none,
@@ -57,6 +58,7 @@ pub data Columns {
   size: Size?,
   label: Size?,
   count: Size,
+  tests: List<CellTest> = [],
 }
 
 fn Columns.reads(self, at: Size) -> Bool {
@@ -104,6 +106,12 @@ pub fn parse(written: Str, format: Format = Format {}) -> EventLog {
     // Without a header the label comes last, so a comma in it needs no quotes.
     cells = if header is none { with_label_joined(reader.row, separator) } else { copy reader.row }
     columns = header else default_columns
+    if cells.size > columns.count { fail BadRow { line: reader.line, problem: :too_many_cells } }
+    if not choices.is_kept(cells, columns.tests) {
+      log.left_out += 1
+      continue
+    }
+
     event = parse_row(cells, columns, format) catch problem {
       fail BadRow { line: reader.line, problem }
     }
@@ -216,7 +224,6 @@ fn with_label_joined(cells: [Text], separator: csv.Separator) -> List<Text> {
 }
 
 fn parse_row(cells: [Text], columns: Columns, format: Format) -> Event {
-  if cells.size > columns.count { fail Problem.too_many_cells }
   (date, minute) = parse_date(cell_at(cells, columns.date), format.date_order)
   var event = Event { date, minute, label: one_line(cell_at(cells, columns.label)) }
 
@@ -254,7 +261,7 @@ fn may_have_split_size(cells: [Text], columns: Columns) -> Bool {
 }
 
 // A cell that a row leaves off, or that has no column, is blank.
-fn cell_at(cells: [Text], column: Size?) -> Str {
+pub fn cell_at(cells: [Text], column: Size?) -> Str {
   if column is some(at) and at < cells.size { unicode.trim(cells[at]) } else { "" }
 }
 

@@ -25,6 +25,7 @@ data Options {
   kind: Text?,             // its column of kinds (default: kind)
   size: Text?,             // its column of sizes (default: size)
   label: Text?,            // its column of labels (default: label)
+  only: List<Text>,        // keep the rows that have this cell, or any that isn't blank
   date_order: DateOrder?,  // whether 03/01/2026 has its day or its month first
   list: Bool,              // print the events as they were read, and save nothing
   invent: invent.Topic?,   // what an invented log is about (default: books)
@@ -37,6 +38,7 @@ data Options {
     log is none or (invent is none and seed is none), "--invent and --seed can't go with a log",
     log is not none
       or (not list
+        and only.is_empty()
         and date_order is none
         and [date, time, kind, size, label].all(name => name is none)),
     "--list and the options for reading an export need a log"
@@ -53,6 +55,7 @@ Options is cli.Cli {
   kind as "--kind COLUMN",
   size as "--size COLUMN",
   label as "--label COLUMN",
+  only as "--only COLUMN[=CELL]",
   date_order as "--date-order",
   invent as "--invent",
   seed as "--seed N"
@@ -61,8 +64,16 @@ Options is cli.Cli {
 type Count = Int where 1 <= it <= 120_000  // There are no more months than this.
 
 fn Options.format(self) -> Format {
-  choices = Choices { date: @date, time: @time, kind: @kind, size: @size, label: @label }
-  Format { choices, date_order: @date_order }
+  chosen = Choices {
+    date: @date,
+    time: @time,
+    kind: @kind,
+    size: @size,
+    label: @label,
+    only: @only,
+  }
+
+  Format { choices: chosen, date_order: @date_order }
 }
 
 fn warn(message: Str) { io.print_error("volcano: {message}") }
@@ -78,6 +89,10 @@ fn read_log(log: cli.FileOrDash, format: Format) -> List<Event> {
     }
 
     warn("ignoring the column \"{name}\", {reason}")
+  }
+
+  if parsed.left_out > 0 {
+    warn("left out {parsed.left_out.with_noun("row")}, as --only asks")
   }
 
   if parsed.suspect_lines.first() is some(line) {

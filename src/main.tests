@@ -432,16 +432,67 @@ test "options name an export's columns, and the rest get no warning" with scenar
 
 test "a column that's missing is named, beside those that the header has" with scenarios {
   with_tool(() => {
-    shelf = "Title,Number of Pages,Date Read\nEmma,474,2026/01/03\n"
+    export = "Title,Number of Pages,Date Read\nEmma,474,2026/01/03\n"
     names = `"Title", "Number of Pages", "Date Read"`
-    expect run_command("- --date 'Date Read' --size Length", input: shelf)
+    expect run_command("- --date 'Date Read' --size Length", input: export)
       == refusal("there's no column \"Length\" in the header, which has {names}", 2)
   })
 }
 
+fn left_out_warning(rows: Str) -> Text { "volcano: left out {rows}, as --only asks\n" }
+
+const shelf: Str = """
+  Book Id,Title,Author,ISBN,Binding,Number of Pages,Date Read,Date Added,Exclusive Shelf,My Review
+  6,Middlemarch,George Eliot,"=""0141439548\"\"\",Paperback,880,,2026/02/11,to-read,
+  5,Ariel,Sylvia Plath,"=""0571086268\"\"\",Paperback,90,2026/02/10,2026/01/02,read,
+  4,Ulysses,James Joyce,"=\"\"\"\"\",Hardcover,730,2026/02/01,2026/01/02,gave-up,Not this year
+  3,"Girl, Woman, Other",Bernardine Evaristo,"=\"\"\"\"\",Kindle Edition,,2026/01/28,2026/01/02,read,"Twelve lives.
+  Loved it."
+  2,Emma,Jane Austen,"=""0141439580\"\"\",Paperback,474,2026/01/03,2025/12/20,read,
+  1,Matilda,Roald Dahl,"=\"\"\"\"\",Paperback,240,,2025/12/20,read,
+
+  """
+
+const shelf_options = "--date 'Date Read' --kind Binding --size 'number of pages' --label Title "
+  + "--only 'Exclusive Shelf=read' --only 'Date Read'"
+
+const shelf_listed: Str = """
+  date,kind,size,label
+  2026-01-03 00:00,Paperback,474,Emma
+  2026-01-28 00:00,Kindle Edition,1,"Girl, Woman, Other"
+  2026-02-10 00:00,Paperback,90,Ariel
+
+  """
+
+test "my reading list is read as it was exported, and I'm told how many rows went" with scenarios {
+  with_tool(() => {
+    expect run_command("- {shelf_options} --list", input: shelf)
+      == CommandResult { stdout: shelf_listed, stderr: left_out_warning("3 rows") }
+  })
+}
+
+test "I'm told of rows that went even if none is left, and not if none went" with scenarios {
+  with_tool(() => {
+    log = "date,kind\n2026-01-03,nap\n"
+    expect run_command("- --only kind=nap", input: log).stderr == ""
+    expect run_command("- --only kind=feed", input: log) == CommandResult {
+      exit_code: 1,
+      stderr: left_out_warning("1 row") + "volcano: the log has no events\n",
+    }
+  })
+}
+
 test "an option for reading a log needs one" with scenarios {
-  option =
-    each("--list", "--date-order dmy", "--date a", "--time a", "--kind a", "--size a", "--label a")
+  option = each(
+    "--list",
+    "--date-order dmy",
+    "--date a",
+    "--time a",
+    "--kind a",
+    "--size a",
+    "--label a",
+    "--only a",
+  )
   with_tool(() => {
     result = run_command(option)
     expect result.exit_code == 2 and result.stdout == "" and result.stderr.contains("a log")
