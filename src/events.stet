@@ -4,7 +4,7 @@ import time
 import unicode
 import ./choices { CellTest, Choices }
 import ./dates { DateOrder }
-import ./sizes
+import ./sizes { DecimalMark }
 
 pub type Amount = Decimal(6)
 pub type EventSize = Amount where it >= 0
@@ -36,7 +36,11 @@ pub spec fn is_in_order(events: [Event]) -> Bool {
 pub spec fn minutes_of(event: Event) -> Int { event.date.day_number() * 1440 + event.minute }
 
 // What the options say about how a log is written. None of it is ever guessed from the rows.
-pub data Format { choices: Choices = Choices {}, date_order: DateOrder? = none }
+pub data Format {
+  choices: Choices = Choices {},
+  date_order: DateOrder? = none,
+  decimal: DecimalMark? = none,
+}
 
 pub data BadRow { line: Int, problem: Problem }
 
@@ -47,6 +51,7 @@ pub table Problem | message: Str {
   unclear_comma   | "it isn't clear whether the comma ends the date, so put the date's cell in quotes"
   bad_time        | "expected a time such as 9:30, 21:30 or 9:30 PM"
   bad_size        | "expected a size from 0 to 9,000,000,000,000, such as 320 or 2.5"
+  bad_comma_size  | "expected a size from 0 to 9.000.000.000.000, such as 320 or 2,5"
   too_many_cells  | "there are more cells than the header has"
 }
 
@@ -236,7 +241,7 @@ fn parse_row(cells: [Text], columns: Columns, format: Format) -> Event {
   if not kind.is_empty() { event.kind = kind }
 
   size = cell_at(cells, columns.size)
-  if not size.is_empty() { event.size = sizes.parse(size) else fail Problem.bad_size }
+  if not size.is_empty() { event.size = parse_size(size, format) }
 
   event
 }
@@ -245,6 +250,12 @@ fn parse_date(cell: Str, order: DateOrder?) -> (time.Date, MinuteOfDay) {
   if dates.parse(cell, order) is some(when) { return when }
   if order is none and dates.needs_order(cell) { fail Problem.no_date_order }
   fail Problem.bad_date
+}
+
+fn parse_size(cell: Str, format: Format) -> EventSize {
+  if sizes.parse(cell, format.decimal) is some(size) { return size }
+  if format.decimal == :comma { fail Problem.bad_comma_size }
+  fail Problem.bad_size
 }
 
 pub const digits = ascii_set("0123456789")

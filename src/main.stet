@@ -10,6 +10,7 @@ import ./invent
 import ./listing
 import ./poster { Poster }
 import ./scale { Spoon }
+import ./sizes { DecimalMark }
 
 // Turns a dated log into cut-paper posters of a science fair eruption, a sheet for each month.
 // With no log, it invents one.
@@ -27,6 +28,7 @@ data Options {
   label: Text?,            // its column of labels (default: label)
   only: List<Text>,        // keep the rows that have this cell, or any that isn't blank
   date_order: DateOrder?,  // whether 03/01/2026 has its day or its month first
+  decimal: DecimalMark?,   // whether sizes are written as 1,200.5 or as 1.200,5
   list: Bool,              // print the events as they were read, and save nothing
   invent: invent.Topic?,   // what an invented log is about (default: books)
   seed: Int?,              // invent a different log (default: 1)
@@ -40,6 +42,7 @@ data Options {
       or (not list
         and only.is_empty()
         and date_order is none
+        and decimal is none
         and [date, time, kind, size, label].all(name => name is none)),
     "--list and the options for reading an export need a log"
 
@@ -57,6 +60,7 @@ Options is cli.Cli {
   label as "--label COLUMN",
   only as "--only COLUMN[=CELL]",
   date_order as "--date-order",
+  decimal as "--decimal",
   invent as "--invent",
   seed as "--seed N"
 }
@@ -73,7 +77,7 @@ fn Options.format(self) -> Format {
     only: @only,
   }
 
-  Format { choices: chosen, date_order: @date_order }
+  Format { choices: chosen, date_order: @date_order, decimal: @decimal }
 }
 
 fn warn(message: Str) { io.print_error("volcano: {message}") }

@@ -482,6 +482,15 @@ test "I'm told of rows that went even if none is left, and not if none went" wit
   })
 }
 
+test "--decimal is for the log's sizes, and not for --spoon" with scenarios {
+  with_tool(() => {
+    expect run_command("- --decimal comma --spoon 20.5 --print 1", input: "2026-01-03;a;1.200,5")
+      == run_command("- --spoon 20.5 --print 1", input: "2026-01-03,a,1200.5")
+    expect run_command("- --decimal comma", input: "2026-01-03;a;2.5")
+      == refusal("line 1: expected a size from 0 to 9.000.000.000.000, such as 320 or 2,5")
+  })
+}
+
 test "an option for reading a log needs one" with scenarios {
   option = each(
     "--list",
@@ -492,6 +501,7 @@ test "an option for reading a log needs one" with scenarios {
     "--size a",
     "--label a",
     "--only a",
+    "--decimal point",
   )
   with_tool(() => {
     result = run_command(option)

@@ -1,7 +1,36 @@
 // Reads the size in a log's cell.
 import ./events { Amount, EventSize }
 
-pub fn parse(cell: Str) -> EventSize? {
+pub table DecimalMark | before_fraction: Ascii | between_thousands: Ascii {
+  point               | '.'                    | ','
+  comma               | ','                    | '.'
+}
+
+// With no mark given, a size has a point and no thousands marks.
+pub fn parse(cell: Str, mark: DecimalMark? = none) -> EventSize? {
+  if mark is some(given) { parse_plain(try as_plain(cell, given)) } else { parse_plain(cell) }
+}
+
+// Rewrites 1,200.5 or 1.200,5 as 1200.5.
+fn as_plain(cell: Str, mark: DecimalMark) -> Text? {
+  (whole, fraction) = cell.cut(mark.before_fraction)
+  groups = whole.split(mark.between_thousands).list()
+  if groups.size > 1 and not are_thousands(groups) { return none }
+  if fraction is some(places) { "{groups.join("")}.{places}" } else { groups.join("") }
+}
+
+// Nobody writes 500 as 0.500, so that's a fraction with the wrong mark.
+fn are_thousands(groups: [Str]) -> Bool {
+  first = groups[0].trim_prefix("+")
+  1 <= first.size <= 3
+    and first[0] != '0'
+    and is_digits(first)
+    and groups[1..].all(group => group.size == 3 and is_digits(group))
+}
+
+fn is_digits(text: Str) -> Bool { text.bytes.all(byte => byte.is_digit()) }
+
+fn parse_plain(cell: Str) -> EventSize? {
   number = try cell.to_float()
   if not (0.0 <= number <= 9e12) { return none }
 
