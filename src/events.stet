@@ -40,6 +40,7 @@ pub data Format {
   choices: Choices = Choices {},
   date_order: DateOrder? = none,
   decimal: DecimalMark? = none,
+  unit: Text = "",
 }
 
 pub data BadRow { line: Int, problem: Problem }
@@ -253,7 +254,7 @@ fn parse_date(cell: Str, order: DateOrder?) -> (time.Date, MinuteOfDay) {
 }
 
 fn parse_size(cell: Str, format: Format) -> EventSize {
-  if sizes.parse(cell, format.decimal) is some(size) { return size }
+  if sizes.parse(cell, format.decimal, format.unit) is some(size) { return size }
   if format.decimal == :comma { fail Problem.bad_comma_size }
   fail Problem.bad_size
 }

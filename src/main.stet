@@ -29,6 +29,7 @@ data Options {
   only: List<Text>,        // keep the rows that have this cell, or any that isn't blank
   date_order: DateOrder?,  // whether 03/01/2026 has its day or its month first
   decimal: DecimalMark?,   // whether sizes are written as 1,200.5 or as 1.200,5
+  unit: Text = "",         // what the sizes are in, such as ml, which a size may end in
   list: Bool,              // print the events as they were read, and save nothing
   invent: invent.Topic?,   // what an invented log is about (default: books)
   seed: Int?,              // invent a different log (default: 1)
@@ -61,6 +62,7 @@ Options is cli.Cli {
   only as "--only COLUMN[=CELL]",
   date_order as "--date-order",
   decimal as "--decimal",
+  unit as "--unit UNIT",
   invent as "--invent",
   seed as "--seed N"
 }
@@ -77,7 +79,7 @@ fn Options.format(self) -> Format {
     only: @only,
   }
 
-  Format { choices: chosen, date_order: @date_order, decimal: @decimal }
+  Format { choices: chosen, date_order: @date_order, decimal: @decimal, unit: @unit }
 }
 
 fn warn(message: Str) { io.print_error("volcano: {message}") }
@@ -192,6 +194,12 @@ fn explain(refusal: Refusal) -> Text {
   }
 }
 
+fn explain_row(row: BadRow, unit: Str) -> Text {
+  message = "line {row.line}: {row.problem.message}"
+  is_about_size = row.problem is :bad_size | :bad_comma_size
+  if is_about_size and not unit.is_blank() { "{message}, in no unit but {unit}" } else { message }
+}
+
 fn explain_missing(missing: MissingColumn) -> Text {
   names = missing.header.map(name => "\"{name.trim()}\"").join(", ")
   "there's no column \"{missing.name}\" in the header, which has {names}"
@@ -218,7 +226,7 @@ fn run_command_line() -> u8 {
   run(options) catch failure {
     return match failure {
       NotText(_) => report(1, "the log isn't UTF-8 text")
-      BadRow(row) => report(1, "line {row.line}: {row.problem.message}")
+      BadRow(row) => report(1, explain_row(row, options.unit))
       MissingColumn(missing) => report(2, explain_missing(missing))
       Refusal(refusal) => report(1, explain(refusal))
       io.Error(error) => report(2, "{error}")

@@ -491,6 +491,74 @@ test "--decimal is for the log's sizes, and not for --spoon" with scenarios {
   })
 }
 
+test "my baby tracker's feeds are read as they were exported" with scenarios {
+  export = """
+    "Type","Start","Duration","Amount","Notes"
+    "Feed","2/1/26 12:05 AM","","90ml",""
+    "Sleep","1/31/26 10:00 PM","2:00","soundly",""
+    "top-up","1/31/26 9:30:59\u{202f}pm","","30 ML","the ""big"" bottle"
+    "Feed","1/31/26 12:05PM","","120.50 ml",""
+    "Nappy","","","",""
+    "Feed","1/3/26 9:30","","110",""
+
+    """
+  options = "--date Start --kind Type --size Amount --label Notes --date-order mdy --unit ml "
+    + "--only Type=Feed --only type=Top-Up"
+  stdout = """
+    date,kind,size,label
+    2026-01-03 09:30,Feed,110,
+    2026-01-31 12:05,Feed,120.5,
+    2026-01-31 21:30,top-up,30,"the ""big"" bottle"
+    2026-02-01 00:05,Feed,90,
+
+    """
+  with_tool(() => {
+    expect run_command("- {options} --list", input: export)
+      == CommandResult { stdout, stderr: left_out_warning("2 rows") }
+  })
+}
+
+test "a German export of runs is read, with its times in a column of their own" with scenarios {
+  export = """
+    Datum;Uhrzeit;Strecke;Label;Strecke
+    03.01.2026 00:00:00;18:05;5.200,5 m;Park; 9
+    03.01.2026;7:45;800;;9
+    1.2.26 6:10;;12.000m;Wald, nass;9
+    4 Sept 2026;;2,50;Flur;9
+
+    """
+  options = "--date Datum --time Uhrzeit --size Strecke --date-order dmy --decimal comma --unit m"
+  stdout = """
+    date,kind,size,label
+    2026-01-03 07:45,event,800,
+    2026-01-03 18:05,event,5200.5,Park
+    2026-02-01 06:10,event,12000,"Wald, nass"
+    2026-09-04 00:00,event,2.5,Flur
+
+    """
+  with_tool(() => {
+    expect run_command("- {options} --list", input: export) == CommandResult { stdout }
+  })
+}
+
+test "a size in another unit is refused by its line in the export" with scenarios {
+  export = """
+    Type,Start,Amount,Notes
+    Feed,2026-01-03 9:30,"1,200 ml","two
+    lines"
+    Sleep,2026-01-03 10:00,2 h,
+    Feed,2026-01-03 12:30,4 oz,
+
+    """
+  options = "--date Start --size Amount --only Type=Feed --decimal point --unit ml"
+  wanted = "a size from 0 to 9,000,000,000,000, such as 320 or 2.5, in no unit but ml"
+  with_tool(() => {
+    expect run_command("- {options} {each("--list", "")}", input: export)
+      == refusal("line 5: expected {wanted}")
+    expect read_file("posters/sheet-001.svg") is none
+  })
+}
+
 test "an option for reading a log needs one" with scenarios {
   option = each(
     "--list",

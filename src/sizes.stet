@@ -1,4 +1,5 @@
 // Reads the size in a log's cell.
+import unicode
 import ./events { Amount, EventSize }
 
 pub table DecimalMark | before_fraction: Ascii | between_thousands: Ascii {
@@ -6,8 +7,15 @@ pub table DecimalMark | before_fraction: Ascii | between_thousands: Ascii {
   comma               | ','                    | '.'
 }
 
-// With no mark given, a size has a point and no thousands marks.
-pub fn parse(cell: Str, mark: DecimalMark? = none) -> EventSize? {
+// A bare number is tried first, so that a unit such as 00 can't take the end off a listed size.
+pub fn parse(cell: Str, mark: DecimalMark? = none, unit: Str = "") -> EventSize? {
+  if parse_number(cell, mark) is some(size) { return size }
+  key = unicode.name_key(cell)
+  parse_number(unicode.trim(try key.strip_suffix(unicode.name_key(unit))), mark)
+}
+
+// With no mark given, a number has a point and no thousands marks.
+fn parse_number(cell: Str, mark: DecimalMark?) -> EventSize? {
   if mark is some(given) { parse_plain(try as_plain(cell, given)) } else { parse_plain(cell) }
 }
 

@@ -52,3 +52,24 @@ test "any size reads back with either mark" (size: EventSize) {
     if size <= 9_000_000_000_000 { expect read == size } else { expect read == parse(short) }
   }
 }
+
+test "a size may end in the unit, in any case, with or without a space" {
+  space = each("", " ", "\u{a0}")
+  (unit, written) = each(("ml", "ML"), (" mL ", "ml"), ("µg", "ΜG"), ("fl oz", "Fl Oz"))
+  expect parse("120.50", unit: unit) == 120.5
+  expect parse("120.50{space}{written}", unit: unit) == 120.5
+  expect parse("1.200,5{space}{written}", :comma, unit) == 1200.5
+}
+
+test "any other unit is refused, and so is a unit by itself" {
+  expect parse(each("4 oz", "4 l", "4 m", "4 mls", "4 kml", "4 ml ml", "ml 4", "ml"), unit: "ml")
+    is none
+  expect parse("4 ml") is none
+}
+
+test "no unit changes a size that's written without one" (size: EventSize, unit: Text) {
+  written = min(size, 9_000_000_000_000).text().without_trailing_zeros()
+  for tried in [unit[..], written.last_bytes(1)] {
+    expect parse(written, unit: tried) == min(size, 9_000_000_000_000)
+  }
+}
