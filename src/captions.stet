@@ -2,6 +2,7 @@
 import markup
 import random
 import time
+import unicode
 import ./craft
 import ./flow { Sheet }
 import ./lettering
@@ -14,10 +15,10 @@ const right_margin = paper.width - 36
 const tape_top = paper.floor + 22
 const key_top = paper.floor + 64
 
-pub fn draw(sheet: Sheet, top: Int, title: Str) -> Html {
+pub fn draw(sheet: Sheet, top: Int, title: Str, unit: Str = "") -> Html {
   heading: Html =
     "<g transform='translate(0 {top})'>{banner_letters(sheet.index)}{card(sheet, title)}</g>"
-  "{craft.raised(heading)}{tape(sheet.period)}{craft.raised(key(sheet))}"
+  "{craft.raised(heading)}{tape(sheet.period)}{craft.raised(key(sheet, unit))}"
 }
 
 // Each letter is on its own scrap, and they're cut afresh for each sheet.
@@ -70,9 +71,14 @@ fn card(sheet: Sheet, title: Str) -> Html {
 
 // A line in the middle of the card, in as large a font as fits.
 fn line_of(text: Str, y: Int, largest: Int) -> Html {
-  var size = largest
-  while size > 5 and lettering.width(text, size) > 256 { size -= 1 }
+  size = fitting_font(text, largest, 256)
   lettering.write(text, 1218 - lettering.width(text, size) / 2, y, size, craft.ink)
+}
+
+fn fitting_font(text: Str, largest: Int, room: Int) -> Int {
+  var size = largest
+  while size > 5 and lettering.width(text, size) > room { size -= 1 }
+  size
 }
 
 // A tape measure of days, which runs on from sheet to sheet. Mondays have a longer mark.
@@ -102,18 +108,26 @@ fn tape(period: Period) -> Html {
     """
 }
 
+// The spoonful's card grows to fit its words, until they're this wide. The kinds need the rest.
+const widest_spoonful = 480
+
 // The kinds that are on this sheet, and a square that shows the scale.
-fn key(sheet: Sheet) -> Html {
-  spoon = "= {sheet.spoon.text().without_trailing_zeros().with_commas()}"
+fn key(sheet: Sheet, unit: Str = "") -> Html {
+  var spoon = "= {sheet.spoon.text().without_trailing_zeros().with_commas()}"
+  if not unit.is_blank() {
+    spoon.add(" {lettering.shortened(unicode.words(unit).join(" "), 48)}")
+  }
+
+  font = fitting_font(spoon, 16, widest_spoonful)
   words_left =
-    right_margin - 12 - max(lettering.width(spoon, 16), lettering.width("one spoonful", 11))
+    right_margin - 12 - max(lettering.width(spoon, font), lettering.width("one spoonful", 11))
   square_left = words_left - 8 - scale.spoon_side
   """
     {kind_tags(sheet, square_left - 24)}
     <path d="M{square_left - 7} {key_top - 3}H{right_margin}v54H{square_left - 7}z" fill="{craft.cream}"/>
     <rect x="{square_left}" y="{key_top + 4}" width="{scale.spoon_side}" height="{scale.spoon_side}" fill="#b5a6c2"/>
     {lettering.write("one spoonful", words_left, key_top + 18, 11, craft.ink)}
-    {lettering.write(spoon, words_left, key_top + 38, 16, craft.ink)}
+    {lettering.write(spoon, words_left, key_top + 38, font, craft.ink)}
     """
 }
 

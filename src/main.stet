@@ -112,8 +112,8 @@ fn read_log(log: cli.FileOrDash, format: Format) -> List<Event> {
 
 type NotText {}
 
-fn draw_sheet(sheet: Sheet, title: Str) -> Text {
-  Poster { svg, has_covered_flag } = poster.draw(sheet, title)
+fn draw_sheet(sheet: Sheet, options: Options) -> Text {
+  Poster { svg, has_covered_flag } = poster.draw(sheet, options.title, options.unit)
   if has_covered_flag {
     warn("sheet {sheet.index + 1} has so many events that some flags cover each other")
   }
@@ -121,17 +121,17 @@ fn draw_sheet(sheet: Sheet, title: Str) -> Text {
   svg
 }
 
-fn print_sheet(eruption: Eruption, number: Count, title: Str) {
+fn print_sheet(eruption: Eruption, number: Count, options: Options) {
   eruption.each_sheet(number, sheet => {
-    if sheet.index == number - 1 { io.write_stdout(draw_sheet(sheet, title)) }
+    if sheet.index == number - 1 { io.write_stdout(draw_sheet(sheet, options)) }
   })
 }
 
-fn save_sheets(eruption: Eruption, count: Size, folder: Path, title: Str) {
+fn save_sheets(eruption: Eruption, count: Size, folder: Path, options: Options) {
   eruption.each_sheet(count, sheet => {
     if sheet.index == 0 { io.make_folders(folder) }
     name = file_name(sheet.index)
-    outcome = save_if_changed("{folder}/{name}", draw_sheet(sheet, title))
+    outcome = save_if_changed("{folder}/{name}", draw_sheet(sheet, options))
     tally = sheet.poured.size.with_noun("event", "events")
     taller = if poster.extra_height(sheet.surface) > 0 { ", on taller paper" } else { "" }
     Console.print("{folder}/{name}: {sheet.period.title()}, {tally}{taller} ({outcome.name})")
@@ -163,9 +163,9 @@ fn list_log(log: cli.FileOrDash, options: Options) {
 
 fn draw_log(log: cli.FileOrDash, options: Options) {
   eruption = Eruption.new(read_log(log, options.format()), options.spoon)
-  if options.print is some(number) { return print_sheet(eruption, number, options.title) }
+  if options.print is some(number) { return print_sheet(eruption, number, options) }
   folder: Path = options.out?.path() else "posters"
-  save_sheets(eruption, options.sheets else eruption.sheet_count(), folder, options.title)
+  save_sheets(eruption, options.sheets else eruption.sheet_count(), folder, options)
 }
 
 // These go in a folder of their own, so that a forgotten LOG doesn't overwrite real sheets.
@@ -174,9 +174,9 @@ fn draw_invented(options: Options) {
   text = invent.log(options.invent else :books, options.seed else 1, count)
     else fail Refusal.past_calendar
   eruption = Eruption.new(events.parse(text).events, options.spoon)
-  if options.print is some(number) { return print_sheet(eruption, number, options.title) }
+  if options.print is some(number) { return print_sheet(eruption, number, options) }
   folder: Path = options.out?.path() else "posters/invented"
-  save_sheets(eruption, count, folder, options.title)
+  save_sheets(eruption, count, folder, options)
   io.save("{folder}/invented.csv", text)
   Console.print("{folder}/invented.csv: the log")
 }

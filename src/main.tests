@@ -559,6 +559,40 @@ test "a size in another unit is refused by its line in the export" with scenario
   })
 }
 
+test "the unit is on every sheet, even of an invented log" with scenarios {
+  with_tool(() => {
+    options = "{each("books.csv", "")} --spoon 50 --unit pages"
+    expect run_command("{options} --sheets 2 -o posters").exit_code == 0
+    printed = run_command("{options} --print 2").stdout
+    expect [saved_sheet(0), saved_sheet(1), printed].all(svg => svg.contains(">= 50 pages</text>"))
+  })
+}
+
+test "my reading list's sheets are unchanged by its list, with March's books added" with scenarios {
+  with_tool(() => {
+    wording = "--unit pages --title 'Books I finished'"
+    stdout = """
+      posters/sheet-001.svg: January 2026, 2 events (new)
+      posters/sheet-002.svg: February 2026, 1 event (new)
+
+      """
+    expect run_command("- {shelf_options} {wording}", input: shelf)
+      == CommandResult { stdout, stderr: left_out_warning("3 rows") }
+
+    march = """
+      "March 1, 2026, 9:15 PM",Paperback,249 pages,Persuasion
+      2 mar 2026,Hardcover,96,Sula
+
+      """
+    expect run_command("- {wording}", input: shelf_listed + march).stdout == """
+      posters/sheet-001.svg: January 2026, 2 events (unchanged)
+      posters/sheet-002.svg: February 2026, 1 event (unchanged)
+      posters/sheet-003.svg: March 2026, 2 events (new)
+
+      """
+  })
+}
+
 test "an option for reading a log needs one" with scenarios {
   option = each(
     "--list",

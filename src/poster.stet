@@ -29,7 +29,7 @@ pub fn extra_height(surface: [Int]) -> Size {
 pub data Poster { svg: Text, has_covered_flag: Bool }
 
 // Also says whether any flag covers another.
-fn layers(sheet: Sheet, top: Int, title: Str) -> (List<Html>, Bool) {
+fn layers(sheet: Sheet, top: Int, title: Str, unit: Str) -> (List<Html>, Bool) {
   fixtures = scenery.keep_clear(sheet.index)
   debris = Debris.new(sheet, top, fixtures)
   labels = flags.draw(sheet, top, fixtures + debris.patches())
@@ -39,17 +39,17 @@ fn layers(sheet: Sheet, top: Int, title: Str) -> (List<Html>, Bool) {
     froth.draw(sheet),
     debris.before_foam(),
     labels.picture,
-    captions.draw(sheet, top, title),
+    captions.draw(sheet, top, title, unit),
   ]
 
   (pictures, labels.has_covered_flag)
 }
 
 // This mustn't read the clock or anything else, or a finished sheet could change.
-pub fn draw(sheet: Sheet, title: Str = "") -> Poster uses nothing {
+pub fn draw(sheet: Sheet, title: Str = "", unit: Str = "") -> Poster uses nothing {
   top = -extra_height(sheet.surface)
   height = paper.height - top
-  (pictures, has_covered_flag) = layers(sheet, top, title)
+  (pictures, has_covered_flag) = layers(sheet, top, title, unit)
   page: Html = """
     <svg xmlns="http://www.w3.org/2000/svg" width="{millimetres(paper.width)}mm" height="{millimetres(height)}mm" viewBox="0 {top} {paper.width} {height}">
     <defs>{craft.definitions}{craft.backing(top, height)}
