@@ -3,6 +3,7 @@ import codec
 import random
 import sha256
 import server/scenarios { CommandResult, read_file, run_command, write_file }
+import ./exports { Export, Row, Separator }
 import ./helpers { Diary, Step, coffees, cup_goals, reading_week }
 import ./ruler
 
@@ -41,12 +42,6 @@ test "a later run leaves finished sheets alone, and says what to print" with sce
 
 // The ways in which a log may be kept.
 data Layout { separator: Separator, has_header: Bool, is_newest_first: Bool, line_end: LineEnd }
-
-table Separator | text: Str {
-  comma         | ","
-  semicolon     | ";"
-  tab           | "\t"
-}
 
 table LineEnd | text: Str {
   unix        | "\n"
@@ -590,6 +585,62 @@ test "my reading list's sheets are unchanged by its list, with March's books add
       posters/sheet-003.svg: March 2026, 2 events (new)
 
       """
+  })
+}
+
+test "every row of an export is listed as it was meant, or counted as left out" (
+  export: Export,
+  rows: List<Row>,
+) with scenarios {
+  entries = exports.entries_from("2026-01-09", rows)
+  gone = rows.count(row => not row.activity.is_kept)
+  stderr = if gone == 0 { "" } else { left_out_warning(gone.with_noun("row")) }
+  with_tool(() => {
+    expect run_command("- {export.options()} --unit ml --list", input: export.csv(entries))
+      == CommandResult { stdout: export.listed(entries), stderr }
+  })
+}
+
+test "a bad row anywhere in an export is refused by its line, and nothing is listed" (
+  export: Export,
+  rows: List<Row>,
+  position: u8,
+) with scenarios {
+  bad = each(
+    export.line_of(["", "Feed", "30 Feb 2026"]),
+    export.line_of(["", "Feed", "3 Feb 2026", "13:00 PM"]),
+    export.line_of(["", "Feed", "3 Feb 2026", "", "4 oz"]),
+    export.line_of(["", "Sleep", "", "", "", "7", "8"]),
+    "\"Up|Feed|3 Feb 2026\n12\"|Sleep\n".replace("|", export.separator.text),
+  )
+  written = export.rows(exports.entries_from("2026-01-09", rows))
+  at = Int(position) % (written.size + 1)
+  before = export.header() + written[..at].join("")
+  with_tool(() => {
+    input = before + bad + written[at..].join("")
+    result = run_command("- {export.options()} --unit ml --list", input: input)
+    expect result.exit_code == 1 and result.stdout == ""
+    expect result.stderr.starts_with("volcano: line {before.count("\n") + 1}: ")
+  })
+}
+
+test "an export gives its list's sheets, and next month's export leaves them alone" (
+  export: Export,
+  rows: List<Row>,
+  later: List<Row>,
+) with scenarios {
+  set_time_limit(120s)
+  entries = exports.entries_from("2026-01-09", rows.first_items(3))
+  drawing = "--unit ml --title Feeds {each("", "--spoon 250.5")}"
+  reading = "- {export.options()} {drawing}"
+  with_tool(() => {
+    count = run_command(reading, input: export.csv(entries)).stdout.count("(new)")
+    listed = run_command("{reading} --list", input: export.csv(entries)).stdout
+    again = run_command("- {drawing}", input: listed).stdout
+    expect count > 0 and again.count("(unchanged)") == again.count("\n") == count
+
+    longer = entries + exports.entries_from("2026-0{count + 1}-01", later.first_items(2))
+    expect run_command(reading, input: export.csv(longer)).stdout.count("(unchanged)") == count
   })
 }
 
