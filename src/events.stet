@@ -49,7 +49,7 @@ pub table Problem | message: Str {
   bad_quotes      | "a quoted cell isn't closed properly"
   bad_date        | "expected a date such as 2026-03-14 or 2026-03-14 09:30"
   no_date_order   | "say whether the day or the month comes first, with --date-order dmy or mdy"
-  unclear_comma   | "it isn't clear whether the comma ends the date, so put the date's cell in quotes"
+  unclear_comma   | "the comma may or may not end the date's cell, so put that cell in quotes"
   bad_time        | "expected a time such as 9:30, 21:30 or 9:30 PM"
   bad_size        | "expected a size from 0 to 9,000,000,000,000, such as 320 or 2.5"
   bad_comma_size  | "expected a size from 0 to 9.000.000.000.000, such as 320 or 2,5"
@@ -86,8 +86,13 @@ pub fn parse(written: Str, format: Format = Format {}) -> EventLog {
   strict = csv.repair(text, separator, leniency)
   var reader = csv.reader(strict, separator), log = EventLog { events: [] }
   var header: Columns? = none
+  spec var rows = 0
   while reader.next() catch _ { fail BadRow { line: reader.line, problem: :bad_quotes } } {
+    // No row goes missing: each is the header, is an event or is counted as left out.
+    invariant rows == log.events.size + log.left_out + if header is none { 0 } else { 1 }
+
     if reader.row.all(cell => cell.is_blank()) { continue }
+    spec rows += 1
     if reader.row.any(cell => has_taken_a_row(cell, separator, order)) {
       fail BadRow { line: reader.line, problem: :bad_quotes }
     }
