@@ -33,11 +33,46 @@ and hang them edge to edge with their bottoms level.
 | `--sheets N` | How many to save. Use it to carry on through months with nothing logged. |
 | `--spoon SIZE` | The size that makes a 12 mm square of foam. By default it suits the first sheet. A later month that's several times as busy gets taller paper. A larger spoon avoids that, but it redraws every sheet, and those won't join any that you've printed. |
 
-It exits with 1 for a log that it can't draw, and with 2 for a wrong option or trouble with a file
-or standard output. It carries on, with a warning on standard error, if:
+It exits with 1 for a log that it can't draw, and with 2 for a wrong option, a missing column, or
+trouble with a file or standard output. It carries on, with a warning on standard error, if:
+- `--only` left some rows out
 - a column isn't read, or a size may have been split at a thousands comma
 - flags cover each other on a sheet
 - the folder has sheets past the last one saved, as after a mistyped date. It removes none of them.
+
+## Drawing an export
+Options say how to read another program's CSV, and nothing is guessed. Check them with `--list`,
+which saves nothing, and then leave that off to draw the sheets:
+
+    cat > shelf.csv <<END
+    Title,Binding,Number of Pages,Date Read,Shelf
+    Middlemarch,Paperback,880,,to-read
+    Ariel,Paperback,90,10/02/2026,read
+    "Girl, Woman, Other",Hardcover,464,28/01/2026 9:30 PM,read
+    Emma,Paperback,474,03/01/2026,read
+    END
+    draw_shelf() {
+      out/volcano shelf.csv --date "Date Read" --date-order dmy --kind Binding --label Title \
+        --size "Number of Pages" --unit pages --only Shelf=read "$@"
+    }
+    draw_shelf --list
+    draw_shelf --title "Books I finished" --out shelf
+
+Both warn that they left out 1 row. The second saves January and February in shelf/, and the first
+prints a plain log that would give the very same sheets:
+
+    date,kind,size,label
+    2026-01-03 00:00,Paperback,474,Emma
+    2026-01-28 21:30,Hardcover,464,"Girl, Woman, Other"
+    2026-02-10 00:00,Paperback,90,Ariel
+
+| Option | |
+|-|-|
+| `--date`, `--time`, `--kind`, `--size`, `--label` | Each names a column of the header. |
+| `--only Type=Feed` | Keeps the rows with that cell. `--only "Date Read"` keeps those where it isn't blank. Repeat it to allow more cells in one column, or to test another column too. |
+| `--date-order dmy` or `mdy` | Reads 03/01/2026 and 3/1/26. You don't need it for 2026/1/3, 3 Jan 2026 or "January 3, 2026". Any date may have a time, such as 9:30 or 9:30:15 pm. |
+| `--decimal point` or `comma` | Reads 1,200.5, or 1.200,5 and 2,5. |
+| `--unit ml` | Lets a size end in that unit, and shows it on the spoonful's card. Keep it the same from month to month, as you do the title. |
 
 ## What's proved
 These are proved of the numbers that each sheet is drawn from, for every log and every spoon. Most
@@ -55,8 +90,12 @@ of the claims are in src/promises.stet.
 - The foam's surface is never less than 0.9 mm above the floor, and the paper's height is worked
   out with room for its highest point.
 
-The proofs begin once the log has been read and sorted, and stop before a sheet is drawn as SVG.
-They don't say that a sound log is accepted, or that the program finishes without a crash.
+Two things are proved of reading a log. If it's accepted, its events and the rows left out add up to
+all of its rows, apart from blank ones and a header. And an hour with AM or PM is turned into the
+right one of the 24. Finding the rows, choosing among them and reading their cells are only tested.
+
+The other proofs begin once the log has been read and sorted, and stop before a sheet is drawn as
+SVG. None says that a sound log is accepted, or that the program finishes without a crash.
 
 ## What's only tested
 - That the SVG shows those numbers. Tests read the files back, and measure the tongues' areas,
@@ -75,6 +114,11 @@ They don't say that a sound log is accepted, or that the program finishes withou
   a finished file. The compiler does check that drawing reads no clock, file or setting.
 - That each row of the log becomes the right event, or is refused by its line. Generated logs try
   each separator, short rows, quotes that are left open and repeated columns.
+- That an export is read as its options say, gives the same sheets as its `--list`, and leaves
+  finished sheets alone next month. Generated exports try each form of date, time and size, in both
+  orders, and one of 300,000 rows is written and checked by Python.
+- That the unit is within the spoonful's card, and that 2 to 15 events on a month's first day get
+  toothpicks that can be told apart.
 - That the spoon suits the first sheet, the shape of the scallops, the scenery and the debris.
 
 ## Limits
@@ -82,6 +126,9 @@ There's room for 400 flags on a sheet, however the events are bunched. Where a f
 above its tongue, its toothpick leans, or it flies in front of the foam. On a fuller sheet they all
 stand upright, and may cover each other or the debris. Even on a quiet sheet, a flag can hide the
 tip of a chair or the head teacher's shoe.
+
+A cell on several lines, such as a review, is refused if a date stands by itself in it, even in a
+column that isn't read. It can't be told from a quote that was left open.
 
 A log that starts after the 15th has two months on its first sheet, so don't print that until the
 second is over.
