@@ -46,9 +46,11 @@
 - Cells are separated by commas, semicolons or tabs, whichever comes first in the log. One that's
   in quotes doesn't count, and nor does a tab at either end of a line, or a comma in a date that a
   semicolon or a tab ends. Where commas separate the cells, a date with a comma needs quotes.
-- A header's other columns are ignored, with a warning, and so is one that repeats a name. A row that
-  starts with a date is never a header. But if any option names a column, as `--only` does too, the
-  first row is the header, and no column gets a warning.
+- With no header, a row is refused if it would be split differently at a comma after its date, were
+  it the first row. Quotes round the date's cell settle it.
+- A header's other columns are ignored, with a warning, and so is one that repeats a name. A row
+  that starts with a date is never a header. But if any option names a column, as `--only` does too,
+  the first row is the header, and no column gets a warning.
 - An option's name matches a column whatever its case or the spaces round it, and the first of two
   alike is used. A field that isn't named uses its usual column, but a time is read only if named.
   If the date's column or a named one is missing, it exits with 2 and gives the header's names.
