@@ -1,13 +1,18 @@
 #!/usr/bin/env python3
-"""Checks that Chromium shows a sheet the same when it's opened by itself as inside a page."""
+"""Checks that Chromium shows a sheet the same when it's opened by itself as inside a page.
+
+Run it in an empty folder, with the built program's path in $PROGRAM.
+"""
 import concurrent.futures
 import math
 import os
 import pathlib
 import random
 import subprocess
+import sys
 import xml.etree.ElementTree as xml
 
+sys.path.insert(0, str(pathlib.Path(__file__).resolve().parent.parent / "test"))
 import chromium
 
 PIXELS_PER_MM = 96 / 25.4
