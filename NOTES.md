@@ -1,12 +1,14 @@
 # Notes
 
 ## Open questions about the spec
-- **In a log with no header, is `2026-01-03, 9:30;novel` a date and a time?** A time may follow a
-  comma, but as a first row that has always been a date and the kind "9:30;novel", and a log that's
-  drawn keeps its bytes. So it still is. Among rows with semicolons or tabs it's refused, or a new
-  first row could change how it's read. Quotes round the date, or a header, get it read as a time.
-- **Is `3 Jan 2026,date` a header?** It used to be. Now it starts with a date, so it's an event,
-  since no row may go missing. A log that really has such a header needs `--date date`.
+- **Should a paper that's chosen for a kind that isn't in the log go to another kind?** The ticket
+  says to ignore that choice, but rule 2 outranks it. With `--colour poetry=red`, January's novels
+  would be red until the first poem was logged in April, and then turn yellow. So the paper is kept
+  back. That only shows if another kind would have taken it, and the warning is given either way.
+- **Without `--colour`, may the 371st kind share a colour?** It always has, with the 11th, since
+  there are 360 extra colours. The ticket asks both that no two kinds share one and that those sheets
+  keep their bytes. They keep their bytes, as they may be on a wall. With any `--colour`, kinds get
+  new colours once the 360 are used up.
 
 ## Rules that must always hold
 1. My sheets join exactly: the foam leaves one at the very heights at which it enters the next.
@@ -22,8 +24,12 @@
 7. A sheet that I printed with an earlier version joins exactly to the next one printed with this.
 8. On a sheet of up to 400 events, however they're bunched, no flag covers another. On a fuller
    one I'm told if any does.
-9. An export gives, byte for byte, the sheets that its `--list` gives with the same title, spoon and
-   unit.
+9. An export gives, byte for byte, the sheets that its `--list` gives with the same title, spoon,
+   unit and colours.
+10. No two kinds share a colour, but for the second question above and the limit in README.md.
+11. Choosing colours changes nothing but colours: every tongue and flag keeps its shape and place,
+    and the key keeps its order.
+12. Smeared foam would fail the checks that always run.
 
 ## Other rules
 - A sheet is a calendar month. It counts as finished once its month is over.
@@ -46,11 +52,12 @@
 - Cells are separated by commas, semicolons or tabs, whichever comes first in the log. One that's
   in quotes doesn't count, and nor does a tab at either end of a line, or a comma in a date that a
   semicolon or a tab ends. Where commas separate the cells, a date with a comma needs quotes.
-- With no header, a row is refused if it would be split differently at a comma after its date, were
-  it the first row. Quotes round the date's cell settle it.
+- With no header, a first row of `2026-01-03, 9:30;novel` is a date and the kind "9:30;novel". A
+  later row is refused if it would be split differently at a comma after its date, were it the first.
+  Quotes round the date's cell, or a header, get it read as a time.
 - A header's other columns are ignored, with a warning, and so is one that repeats a name. A row
-  that starts with a date is never a header. But if any option names a column, as `--only` does too,
-  the first row is the header, and no column gets a warning.
+  that starts with a date is never a header, even `3 Jan 2026,date`. But if any option names a column,
+  as `--only` does too, the first row is the header, and no column gets a warning.
 - An option's name matches a column whatever its case or the spaces round it, and the first of two
   alike is used. A field that isn't named uses its usual column, but a time is read only if named.
   If the date's column or a named one is missing, it exits with 2 and gives the header's names.
@@ -81,7 +88,14 @@
 - `--list` can't go with `--print`, `--out` or `--sheets`. It needs a log, as do all of the options
   for reading one but `--unit`.
 - An event of more than 6,250,000 spoonfuls is refused, before anything is saved.
-- Kinds get their colours in the order that they first appear. Spelling and case tell them apart.
+- Kinds that `--colour` doesn't name take the papers that it doesn't name, in the order that they
+  first appear, and then the extra colours from the first. Spelling and case tell kinds apart.
+- `--colour` splits at its last `=`, and ignores spaces round either half and the colour's case. A
+  run of spaces inside the kind counts as one, as it does in the log.
+- A `--colour` with a missing half or an unknown colour exits with 2 before the log is read, even
+  with `--list`. So does a kind or a colour that's given twice, even in two choices that agree.
+- Each chosen kind that no event has gets a warning about the log. Rows that `--only` left out don't
+  count, and an invented log ends with the last sheet that's asked for.
 - On a sheet of up to 400 events, flags also keep off the head teacher, the cat and the debris, but
   for the tips that README.md gives as a limit. No sheet is redrawn for those.
 - Events on one day get toothpicks that can be told apart, where there's room.
