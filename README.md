@@ -107,9 +107,9 @@ SVG. None says that a sound log is accepted, or that the program finishes withou
 - That each warning is given when it should be, and at no other time, and the exit code when
   standard output is on a full disk.
 - That a sheet is as sharp opened by itself as inside a page. Where Chromium is installed, the two
-  are compared pixel by pixel, at their own size and enlarged, on ordinary and taller paper. That's
-  slow/sharp.py, which takes over a minute, so it's run by hand. Chromium also checks that pointing
-  at a flag finds its full label.
+  are compared pixel by pixel, at their own size and enlarged, on ordinary and taller paper.
+  test/sharp.py always does that for two sheets. slow/sharp.py tries 24 views, which takes over a
+  minute, so it's run by hand. Chromium also checks that pointing at a flag finds its full label.
 - That a sheet from an earlier version joins the next from this one. Four joins are on record.
 - That the command saves each sheet under its own name, and that later rows don't change a byte of
   a finished file. The compiler does check that drawing reads no clock, file or setting.

@@ -344,7 +344,7 @@ test "everything is drawn in its true proportions" (diary: Diary) {
   }
 }
 
-// slow/sharp.py shows why, but it needs Chromium.
+// test/sharp.py shows why, but it needs Chromium.
 test "in every place, whatever casts a soft shadow is on a clear backing that covers the paper" {
   log = log_of([]) + [Event { date: day("2026-02-03"), size: 9000 }]
   shapes = shapes_of(draw(sheets_of(log, 7)[each(0..7)]).svg)
