@@ -8,22 +8,22 @@ pub const cream = "#fffaea"
 // A kind's paper, and the paler one that its froth is cut from.
 pub data Color { main: Text, pale: Text }
 
-const papers: List<Color> = [
-  Color { main: "#e8493c", pale: "#ffc4b5" },
-  Color { main: "#f7a91c", pale: "#ffe8ae" },
-  Color { main: "#16a096", pale: "#b2ece0" },
-  Color { main: "#7c55c7", pale: "#dbcbf8" },
-  Color { main: "#f272a8", pale: "#ffd6e6" },
-  Color { main: "#2f7fd6", pale: "#bddffc" },
-  Color { main: "#7db932", pale: "#dcf2ae" },
-  Color { main: "#a32a5e", pale: "#eeb2cb" },
-  Color { main: "#9a6238", pale: "#e8cba8" },
-  Color { main: "#34457f", pale: "#b7c1ea" },
-]
+pub table Paper | main: Str | pale: Str {
+  red           | "#e8493c" | "#ffc4b5"
+  yellow        | "#f7a91c" | "#ffe8ae"
+  teal          | "#16a096" | "#b2ece0"
+  purple        | "#7c55c7" | "#dbcbf8"
+  pink          | "#f272a8" | "#ffd6e6"
+  blue          | "#2f7fd6" | "#bddffc"
+  green         | "#7db932" | "#dcf2ae"
+  plum          | "#a32a5e" | "#eeb2cb"
+  brown         | "#9a6238" | "#e8cba8"
+  navy          | "#34457f" | "#b7c1ea"
+}
 
 // When the papers run out, hues go round by the golden angle, which keeps neighbours apart.
 pub fn color(number: Size) -> Color {
-  if number < papers.size { return papers[number] }
+  if Paper.all.get(number) is some(named) { return Color { main: named.main, pale: named.pale } }
   hue = number * 137 % 360
   Color { main: "hsl({hue},{45 + number % 3 * 12}%,47%)", pale: "hsl({hue},70%,86%)" }
 }

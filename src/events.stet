@@ -282,4 +282,4 @@ pub fn cell_at(cells: [Text], column: Size?) -> Str {
   if column is some(at) and at < cells.size { unicode.trim(cells[at]) } else { "" }
 }
 
-fn one_line(text: Str) -> Text { text.words().list().join(" ") }
+pub fn one_line(text: Str) -> Text { text.words().list().join(" ") }

@@ -1,0 +1,50 @@
+// Decides which kind has which colour. Colours go by the numbers that `craft.color` takes.
+import unicode
+import ./craft { Paper }
+import ./events
+
+// A chosen paper is kept for its kind even if the log doesn't have that kind. Otherwise the kind's
+// first event would take the paper from another, and change sheets that are finished.
+pub type Palette {
+  pub readonly chosen: Map<Text, Paper> = Map(),
+  others: Map<Text, Size> = Map(),
+  next: Size = 0,  // Every colour before this one is taken.
+}
+
+pub fn Palette.new() -> Palette { Palette {} }
+
+pub type BadChoice =
+  | missing_half(Text)
+  | unknown_color(Text)
+  | repeated_kind(Text)
+  | repeated_color(Paper)
+
+// Each choice is written as KIND=COLOUR.
+pub fn parse(choices: [Text]) -> Palette {
+  var palette = Palette.new()
+  for choice in choices {
+    (left, right) = choice.cut_last('=')
+    (kind, name) = (events.one_line(unicode.trim(left)), unicode.trim(right else ""))
+    if kind.is_empty() or name.is_empty() { fail BadChoice.missing_half(choice) }
+    paper = Paper.from_name(name.lower_ascii()) else fail BadChoice.unknown_color(name)
+    if palette.chosen.has(kind) { fail BadChoice.repeated_kind(kind) }
+    if palette.is_chosen(Int(paper)) { fail BadChoice.repeated_color(paper) }
+    palette.chosen[kind] = paper
+  }
+
+  palette
+}
+
+fn Palette.is_chosen(self, color: Size) -> Bool { @chosen.any((_, paper) => Int(paper) == color) }
+
+// A kind that has no colour yet takes the first that's free.
+pub fn Palette.assign(edit self, kind: Str) -> Size {
+  if @chosen.get(kind) is some(paper) { return Int(paper) }
+  if @others.get(kind) is some(color) { return color }
+
+  var free = @next
+  while @is_chosen(free) { free += 1 }
+  @others[kind] = free
+  @next = free + 1
+  free
+}
