@@ -131,13 +131,15 @@ fn key(sheet: Sheet, unit: Str = "") -> Html {
     """
 }
 
+// The kinds are in the order that they first appeared, whatever their colours.
 fn kind_tags(sheet: Sheet, right: Int) -> List<Html> {
-  var kinds = Map<Size, Text>()
-  for piece in sheet.carried { kinds[piece.kind_number] = piece.event.kind }
-  for piece in sheet.poured { kinds[piece.kind_number] = piece.event.kind }
+  var kinds = Map<Size, (Text, Size)>()
+  for piece in sheet.carried { kinds[piece.kind_number] = (piece.event.kind, piece.color) }
+  for piece in sheet.poured { kinds[piece.kind_number] = (piece.event.kind, piece.color) }
 
   var tags = List<Html>(), x = 36, y = key_top
-  for done, (number, kind) in kinds.map((number, kind) => (number, kind)).sorted() {
+  for done, number in kinds.keys().sorted() {
+    (kind, color) = kinds[number]
     name = lettering.shortened(kind, 24)
     width = lettering.width(name, 14) + 40
     if y == key_top and x + width > right {
@@ -152,7 +154,7 @@ fn kind_tags(sheet: Sheet, right: Int) -> List<Html> {
 
     tags.push("""
       <path d="M{x} {y}h{width}v24H{x}z" fill="{craft.cream}"/>
-      <path d="M{x + 5} {y + 19}a5 5 0 0 1 3-9a6 6 0 0 1 12-1a5 5 0 0 1 5 10z" fill="{craft.color(number).main}"/>
+      <path d="M{x + 5} {y + 19}a5 5 0 0 1 3-9a6 6 0 0 1 12-1a5 5 0 0 1 5 10z" fill="{craft.color(color).main}"/>
       {lettering.write(name, x + 32, y + 17, 14, craft.ink)}
       """)
     x += width + 8

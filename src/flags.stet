@@ -281,7 +281,7 @@ fn draw_pick(flag: Flag, piece: Piece, style: Style) -> Html {
 // A swallowtail of the kind's pale paper, with a band of its colour round the toothpick.
 fn draw_cloth(flag: Flag, piece: Piece, style: Style) -> Html {
   Patch { left, top, right, bottom } = flag.cloth
-  color = craft.color(piece.kind_number)
+  color = craft.color(piece.color)
   notch = style.height / 3
   flies_right = left == flag.hoist
   (tip, inward) = if flies_right { (right, -notch) } else { (left, notch) }

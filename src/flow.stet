@@ -6,13 +6,14 @@ import random
 import time
 import ./events { Event, is_in_order }
 import ./foam { Bed, Heap, Tongue }
+import ./palette { Palette }
 import ./paper
 import ./scale { Spoon }
 import ./scallops
 import ./timeline { Period, Timeline }
 
 // An event with its tongue. Events are numbered in order of time, and kinds as they first appear.
-pub data Piece { event: Event, number: Size, kind_number: Size, tongue: Tongue }
+pub data Piece { event: Event, number: Size, kind_number: Size, color: Size, tongue: Tongue }
 
 pub data Sheet {
   index: Size,
@@ -65,6 +66,7 @@ pub spec fn Piece.continues(self, piece: Piece) -> Bool {
   @event == piece.event
     and @number == piece.number
     and @kind_number == piece.kind_number
+    and @color == piece.color
     and @tongue.start == piece.tongue.start - paper.width
     and @tongue.base == piece.tongue.base
     and @tongue.thickness == piece.tongue.thickness
@@ -72,14 +74,25 @@ pub spec fn Piece.continues(self, piece: Piece) -> Bool {
 
 pub type Refusal = no_events | too_large(Event) | past_calendar
 
-pub type Eruption { timeline: Timeline, pub readonly spoon: Spoon, events: List<Event> }
+pub type Eruption {
+  timeline: Timeline,
+  pub readonly spoon: Spoon,
+  palette: Palette,
+  events: List<Event>,
+}
   claim @events.size > 0 and is_in_order(@events)
 
 // With no spoon given, the first sheet's events choose one.
-pub fn Eruption.new(events: [Event], chosen_spoon: Spoon? = none) -> Eruption {
+pub fn Eruption.new(
+  events: [Event],
+  chosen_spoon: Spoon? = none,
+  palette: Palette = Palette.new(),
+) -> Eruption {
   proved require is_in_order(events)
   claim if succeeds {
-    result.events == events and result.timeline.start == events[0].date
+    result.events == events
+      and result.timeline.start == events[0].date
+      and identical(result.palette, palette)
   }
 
   claim if chosen_spoon is some(spoon) {
@@ -98,17 +111,17 @@ pub fn Eruption.new(events: [Event], chosen_spoon: Spoon? = none) -> Eruption {
   first = events.first() else fail Refusal.no_events
   timeline = Timeline { start: first.date }
   spoon = chosen_spoon else fitting_spoon(events_on(events, timeline, 0), timeline)
-  poured_with(events, timeline, spoon)
+  poured_with(events, timeline, spoon, palette)
 }
 
-fn poured_with(events: [Event], timeline: Timeline, spoon: Spoon) -> Eruption {
+fn poured_with(events: [Event], timeline: Timeline, spoon: Spoon, palette: Palette) -> Eruption {
   proved require events.size > 0 and is_in_order(events)
 
   for event in events {
     if scale.area_of(event.size, spoon) is none { fail Refusal.too_large(event) }
   }
 
-  Eruption { timeline, spoon, events }
+  Eruption { timeline, spoon, palette, events }
 }
 
 fn events_on(events: [Event], timeline: Timeline, index: Size) -> [Event] {
@@ -131,7 +144,7 @@ fn fitting_spoon(first_events: [Event], timeline: Timeline) -> Spoon {
 
   opening = timeline.period(0) else panic("there's always a first sheet")
   var spoon = scale.suitable_spoon(first_events, opening.days())
-  while poured_with(first_events, timeline, spoon).rises_above(highest_first_peak) {
+  while poured_with(first_events, timeline, spoon, Palette.new()).rises_above(highest_first_peak) {
     spoon = scale.larger(spoon) else break
   }
 
@@ -165,10 +178,13 @@ pub fn Eruption.each_sheet<E>(self, count: Size, handle: fn(Sheet) fails E) {
 
   if count > 0 and @timeline.period(count - 1) is none { fail Refusal.past_calendar }
 
-  var flow = Flow.new()
+  var flow = Flow.new(@palette)
   for index in 0..count {
     invariant hand_over.calls.size == index
-    invariant identical(if index == 0 { first_flow() } else { @filled(index - 1)?.1 }, some(flow))
+    invariant identical(
+      if index == 0 { first_flow(@palette) } else { @filled(index - 1)?.1 },
+      some(flow),
+    )
 
     period = @timeline.period(index) else panic("the last sheet has a period")
     sheet = flow.fill_sheet(index, period, @spoon, events_on(@events, @timeline, index))
@@ -183,6 +199,7 @@ fn hand_over<E>(sheet: Sheet, handle: fn(Sheet) fails E) { handle(sheet) }
 type Flow {
   heap: Heap,
   dribble: Bed,
+  palette: Palette,
   carried: List<Piece> = [],
   kinds: Map<Text, Size> = Map(),
   event_count: Size = 0,
@@ -192,9 +209,9 @@ type Flow {
   // A tongue is never on three sheets.
   claim every piece in @carried { piece.tongue.nose() < paper.width }
 
-fn Flow.new() -> Flow {
+fn Flow.new(palette: Palette) -> Flow {
   dribble = scallops.dribble()
-  Flow { heap: Heap.new(scallops.spill(), dribble), dribble }
+  Flow { heap: Heap.new(scallops.spill(), dribble), dribble, palette }
 }
 
 // Pours one sheet's events, and moves on to the next sheet.
@@ -225,7 +242,8 @@ fn Flow.fill_sheet(edit self, index: Size, period: Period, spoon: Spoon, events:
     start = period.column(event.date, event.minute)
     tongue = @heap.pour(start, area, scallops.outline(@heap.levels[start..], area, edit rng))
     kind_number = @kinds.get_or_insert(event.kind, @kinds.size)
-    poured.push(Piece { event, number: @event_count, kind_number, tongue })
+    color = @palette.assign(event.kind)
+    poured.push(Piece { event, number: @event_count, kind_number, color, tongue })
     @event_count += 1
   }
 

@@ -44,7 +44,7 @@ fn plain_foam(sheet_index: Size) -> Html {
 
 fn draw_tongue(piece: Piece) -> Html {
   tongue = piece.tongue
-  color = craft.color(piece.kind_number)
+  color = craft.color(piece.color)
   whole = band(tongue, depth => depth)
 
   // The colour stops short of the top, which leaves a rim of pale froth.

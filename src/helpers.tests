@@ -1,7 +1,10 @@
 // Helpers that the tests of several modules share.
+import random
 import time
+import ./craft { Paper }
 import ./events { Amount, Event, MinuteOfDay }
 import ./flow { Eruption, Sheet }
+import ./palette { Palette }
 import ./scale { Spoon }
 
 pub fn day(text: Str) -> time.Date { time.Date.parse(text) else panic("not a date") }
@@ -18,6 +21,14 @@ pub table Gap | days: Int {
 }
 
 pub type Kind = ash | lava | steam
+
+// Papers for some of those kinds, or for all or none.
+pub fn random_palette(seed: Int) -> Palette {
+  var rng = random.new(seed), papers = Paper.all.map(paper => paper.name)
+  rng.shuffle(edit papers)
+  named = Kind.all.filter(_ => rng.chance(0.6))
+  palette.parse(named.map(kind => "{kind.name}={papers[Int(kind)]}"))
+}
 
 pub fn events_after(start: time.Date, steps: [Step]) -> List<Event> {
   var log = List<Event>(), date = start
@@ -37,8 +48,13 @@ pub fn log_of(steps: [Step]) -> List<Event> {
   opening + events_after(start, steps)
 }
 
-pub fn sheets_of(log: [Event], count: Size? = none, spoon: Spoon? = none) -> List<Sheet> {
-  eruption = Eruption.new(log, spoon)
+pub fn sheets_of(
+  log: [Event],
+  count: Size? = none,
+  spoon: Spoon? = none,
+  colors: Palette = Palette.new(),
+) -> List<Sheet> {
+  eruption = Eruption.new(log, spoon, colors)
   var sheets = List<Sheet>()
   eruption.each_sheet(count else eruption.sheet_count(), sheet => sheets.push(sheet))
   sheets

@@ -3,11 +3,13 @@ import cli
 import io
 import system
 import ./choices { Choices, MissingColumn }
+import ./craft { Paper }
 import ./dates { DateOrder }
 import ./events { BadRow, Event, Format }
 import ./flow { Eruption, Refusal, Sheet }
 import ./invent
 import ./listing
+import ./palette { BadChoice, Palette }
 import ./poster { Poster }
 import ./scale { Spoon }
 import ./sizes { DecimalMark }
@@ -15,10 +17,12 @@ import ./sizes { DecimalMark }
 // Turns a dated log into cut-paper posters of a science fair eruption, a sheet for each month.
 // With no log, it invents one.
 data Options {
-  log: cli.FileOrDash?,    // CSV rows of date, kind, size and label, or - for standard input
-  out: cli.File?,          // the folder to save in (default: posters, or posters/invented)
-  title: Text = "",        // what the log is of, for the heading
-  spoon: Spoon?,           // the size of one spoonful (default: to suit the first sheet)
+  log: cli.FileOrDash?,  // CSV rows of date, kind, size and label, or - for standard input
+  out: cli.File?,        // the folder to save in (default: posters, or posters/invented)
+  title: Text = "",      // what the log is of, for the heading
+  spoon: Spoon?,         // the size of one spoonful (default: to suit the first sheet)
+  // give a kind red, yellow, teal, purple, pink, blue, green, plum, brown or navy paper
+  colour: List<Text>,
   sheets: Count?,          // how many sheets to save (default: up to the last event, or 6 invented)
   print: Count?,           // print this one sheet, and save nothing
   date: Text?,             // the name of an export's column of dates (default: date)
@@ -52,6 +56,7 @@ Options is cli.Cli {
   out as "-o --out FOLDER",
   title as "-t --title TEXT",
   spoon as "--spoon SIZE",
+  colour as "--colour KIND=COLOUR",
   sheets as "--sheets N",
   print as "--print N",
   date as "--date COLUMN",
@@ -161,19 +166,19 @@ fn list_log(log: cli.FileOrDash, options: Options) {
   for line in listing.lines(read) { Console.print(line) }
 }
 
-fn draw_log(log: cli.FileOrDash, options: Options) {
-  eruption = Eruption.new(read_log(log, options.format()), options.spoon)
+fn draw_log(log: cli.FileOrDash, colors: Palette, options: Options) {
+  eruption = Eruption.new(read_log(log, options.format()), options.spoon, colors)
   if options.print is some(number) { return print_sheet(eruption, number, options) }
   folder: Path = options.out?.path() else "posters"
   save_sheets(eruption, options.sheets else eruption.sheet_count(), folder, options)
 }
 
 // These go in a folder of their own, so that a forgotten LOG doesn't overwrite real sheets.
-fn draw_invented(options: Options) {
+fn draw_invented(colors: Palette, options: Options) {
   count = options.print else options.sheets else 6
   text = invent.log(options.invent else :books, options.seed else 1, count)
     else fail Refusal.past_calendar
-  eruption = Eruption.new(events.parse(text).events, options.spoon)
+  eruption = Eruption.new(events.parse(text).events, options.spoon, colors)
   if options.print is some(number) { return print_sheet(eruption, number, options) }
   folder: Path = options.out?.path() else "posters/invented"
   save_sheets(eruption, count, folder, options)
@@ -182,8 +187,9 @@ fn draw_invented(options: Options) {
 }
 
 fn run(options: Options) {
-  log = options.log else return draw_invented(options)
-  if options.list { list_log(log, options) } else { draw_log(log, options) }
+  colors = palette.parse(options.colour)
+  log = options.log else return draw_invented(colors, options)
+  if options.list { list_log(log, options) } else { draw_log(log, colors, options) }
 }
 
 fn explain(refusal: Refusal) -> Text {
@@ -203,6 +209,18 @@ fn explain_row(row: BadRow, unit: Str) -> Text {
 fn explain_missing(missing: MissingColumn) -> Text {
   names = missing.header.map(name => "\"{name.trim()}\"").join(", ")
   "there's no column \"{missing.name}\" in the header, which has {names}"
+}
+
+fn explain_choice(bad: BadChoice) -> Text {
+  match bad {
+    :missing_half(choice) => "--colour takes KIND=COLOUR, and not \"{choice}\""
+    :unknown_color(name) => {
+      names = Paper.all.map(paper => paper.name).join(", ")
+      "there's no colour \"{name}\". Choose from {names}"
+    }
+    :repeated_kind(kind) => "--colour names the kind \"{kind}\" twice"
+    :repeated_color(paper) => "--colour gives {paper.name} to two kinds"
+  }
 }
 
 fn report(exit_code: u8, message: Str) -> u8 {
@@ -228,6 +246,7 @@ fn run_command_line() -> u8 {
       NotText(_) => report(1, "the log isn't UTF-8 text")
       BadRow(row) => report(1, explain_row(row, options.unit))
       MissingColumn(missing) => report(2, explain_missing(missing))
+      BadChoice(bad) => report(2, explain_choice(bad))
       Refusal(refusal) => report(1, explain(refusal))
       io.Error(error) => report(2, "{error}")
     }

@@ -673,6 +673,118 @@ test "with no log it invents one, and saves it beside the sheets" with scenarios
   })
 }
 
+const three_kinds =
+  "2026-01-03,novel,320,Emma\n2026-01-06,comic,296,Maus\n2026-04-10,poetry,90,Ariel\n"
+
+fn four_sheets(january: Str, april: Str) -> Text {
+  """
+    posters/sheet-001.svg: January 2026, 2 events ({january})
+    posters/sheet-002.svg: February 2026, 0 events (unchanged)
+    posters/sheet-003.svg: March 2026, 0 events (unchanged)
+    posters/sheet-004.svg: April 2026, 1 event ({april})
+
+    """
+}
+
+test "choosing colours redraws just the sheets on which a kind's colour changes" with scenarios {
+  with_tool(() => {
+    expect run_command("-", input: three_kinds).stdout.count("(new)") == 4
+    for (options, january, april) in [
+      ("--colour novel=red --colour ' comic = Yellow '", "unchanged", "unchanged"),
+      ("--colour poetry=navy", "unchanged", "redrawn"),
+      ("--colour comic=red --colour poetry=navy", "redrawn", "unchanged"),
+      ("--colour poetry=navy --colour novel=yellow", "unchanged", "unchanged"),
+    ] {
+      expect run_command("- {options}", input: three_kinds)
+        == CommandResult { stdout: four_sheets(january, april) }
+    }
+  })
+}
+
+test "each name is its paper, on the kind's tongue, flag and key, and nowhere else" with scenarios {
+  (name, strong, pale) = each(
+    ("red", "#e8493c", "#ffc4b5"),
+    ("yellow", "#f7a91c", "#ffe8ae"),
+    ("teal", "#16a096", "#b2ece0"),
+    ("purple", "#7c55c7", "#dbcbf8"),
+    ("pink", "#f272a8", "#ffd6e6"),
+    ("blue", "#2f7fd6", "#bddffc"),
+    ("green", "#7db932", "#dcf2ae"),
+    ("plum", "#a32a5e", "#eeb2cb"),
+    ("brown", "#9a6238", "#e8cba8"),
+    ("navy", "#34457f", "#b7c1ea"),
+  )
+  with_tool(() => {
+    before = run_command("- --print 1", input: "2026-01-03,goal").stdout
+    after = run_command("- --print 1 --colour goal={name}", input: "2026-01-03,goal").stdout
+    (usual, chosen) = (before.split('"').list(), after.split('"').list())
+    var changes = List<Text>()
+    for at, part in chosen {
+      if part != usual[at] { changes.push(part) }
+    }
+
+    // The tongue's rim and body, the flag's cloth, edge and band, and the key's swatch.
+    wanted = [pale, strong, pale, strong, strong, strong].join(" ")
+    expect changes.join(" ") == if name == "red" { "" } else { wanted }
+  })
+}
+
+test "the first event of a chosen kind leaves finished sheets alone" with scenarios {
+  with_tool(() => {
+    command = "- --colour poetry={each("red", "yellow", "navy")} --sheets 4"
+    _ = run_command(command, input: three_kinds.lines()[..2].join("\n"))
+    expect run_command(command, input: three_kinds)
+      == CommandResult { stdout: four_sheets("unchanged", "redrawn") }
+  })
+}
+
+test "an export takes colours as its list does, and the list stays the same" with scenarios {
+  with_tool(() => {
+    colour = "--colour Paperback=navy"
+    expect run_command("- {shelf_options} {colour} --list", input: shelf)
+      == run_command("- {shelf_options} --list", input: shelf)
+
+    svg = run_command("- {shelf_options} {colour} --print 1", input: shelf).stdout
+    expect svg.contains("#b7c1ea")
+    expect svg == run_command("- {colour} --print 1", input: shelf_listed).stdout
+  })
+}
+
+test "an invented log takes colours, whether it's saved or printed" with scenarios {
+  with_tool(() => {
+    expect run_command("--invent goals --colour 'free kick=navy' -o posters").exit_code == 0
+    expect saved_sheet(0).contains("#b7c1ea")
+    expect run_command("--invent goals --colour 'free kick=navy' --print 1")
+      == CommandResult { stdout: saved_sheet(0) }
+  })
+}
+
+test "a wrong --colour is refused, and nothing else is said or saved" with scenarios {
+  (choices, message) = each(
+    ("novel", `--colour takes KIND=COLOUR, and not "novel"`),
+    ("novel=", `--colour takes KIND=COLOUR, and not "novel="`),
+    ("=blue", `--colour takes KIND=COLOUR, and not "=blue"`),
+    (
+      "novel=mauve",
+      `there's no colour "mauve". Choose from red, yellow, teal, purple, pink, blue, green, plum, brown, navy`,
+    ),
+    ("novel=blue --colour comic=Blue", "--colour gives blue to two kinds"),
+    ("atlas=blue --colour atlas=red", `--colour names the kind "atlas" twice`),
+  )
+  with_tool(() => {
+    command = "{each("-", "- --list", "- --print 1", "-o posters")} --colour {choices}"
+    expect run_command(command, input: "date,kind,stars\n2026-01-03,novel,5") == refusal(message, 2)
+    expect read_file("posters/sheet-001.svg") is none
+  })
+}
+
+test "the help gives the ten colours" with scenarios {
+  with_tool(() => {
+    names = Paper.all.map(paper => paper.name)
+    expect run_command("--help").stdout.contains("{names[..9].join(", ")} or {names[9]}")
+  })
+}
+
 test "the title is on every sheet" with scenarios {
   with_tool(() => {
     expect run_command("books.csv -t Bedtime --print {each(1, 2)}").stdout

@@ -2,7 +2,7 @@
 import time
 import ./events { Event }
 import ./helpers {
-  Bunch, Crowd, Diary, Label, Step, cup_goals, day, log_of, reading_week, sheets_of,
+  Bunch, Crowd, Diary, Label, Step, cup_goals, day, log_of, random_palette, reading_week, sheets_of,
 }
 import ./ruler { Bounds, Point, Shape, shapes_of }
 
@@ -108,6 +108,23 @@ fn expect_coloured_by_kind(sheets: [Sheet]) {
 
 test "each kind has its own colour, on its tongues, its flags and every key" (diary: Diary) {
   expect_coloured_by_kind(diary.sheets(8))
+}
+
+test "choosing colours changes nothing but colours, and each kind still has its own" (
+  diary: Diary,
+  seed: Int,
+) {
+  chosen = sheets_of(diary.log(6), spoon: diary.spoon.size, colors: random_palette(seed))
+  expect_coloured_by_kind(chosen)
+  expect chosen.map(uncoloured) == diary.sheets(6).map(uncoloured)
+}
+
+// The sheet's SVG, without the values of its colours.
+fn uncoloured(sheet: Sheet) -> Text {
+  draw(sheet).svg
+    .split('"')
+    .filter(part => not (part.size == 7 and part.starts_with("#")))
+    .join("'")
 }
 
 test "a kind keeps its colour on a sheet that lacks the earlier kinds" {

@@ -49,23 +49,24 @@ pub proof fn neighbours_join(eruption: Eruption, index: Size) {
 }
 
 // Two logs that agree up to the last day of a sheet give the very same sheet, whatever they have
-// after it. That holds for a chosen spoon, and for one that's left to the program.
+// after it. That holds for any choice of colours, and whether or not the spoon is chosen.
 pub proof fn later_events_change_nothing(
   log: [Event],
   longer: [Event],
   spoon: Spoon?,
+  palette: Palette,
   index: Size,
 ) {
   require is_in_order(log), is_in_order(longer)
-  claim if Eruption.new(log, spoon) returns before
-      and Eruption.new(longer, spoon) returns after
+  claim if Eruption.new(log, spoon, palette) returns before
+      and Eruption.new(longer, spoon, palette) returns after
       and before.sheet(index) is some(sheet)
       and until(log, sheet.period.last) == until(longer, sheet.period.last) {
     after.sheet(index) == some(sheet)
   }
 
-  if Eruption.new(log, spoon) returns before
-      and Eruption.new(longer, spoon) returns after
+  if Eruption.new(log, spoon, palette) returns before
+      and Eruption.new(longer, spoon, palette) returns after
       and before.sheet(index) is some(sheet)
       and until(log, sheet.period.last) == until(longer, sheet.period.last) {
     each_sheet_is_true(before, index)
@@ -102,12 +103,12 @@ spec fn Eruption.sheet(self, index: Size) -> Sheet? { (try @filled(index)).0 }
 
 // A sheet, and what it passes on.
 spec fn Eruption.filled(self, index: Size) -> (Sheet, Flow)? {
-  flow = if index == 0 { try first_flow() } else { (try @filled(index - 1)).1 }
+  flow = if index == 0 { try first_flow(@palette) } else { (try @filled(index - 1)).1 }
   fill_copy(flow, index, try @timeline.period(index), @spoon, dated_on(@events, @timeline, index))
 }
 
 // These two let a proof call the real code. To a proof, they're none if it doesn't return.
-fn first_flow() -> Flow? { Flow.new() }
+fn first_flow(palette: Palette) -> Flow? { Flow.new(palette) }
 
 fn fill_copy(
   flow: Flow,
@@ -160,7 +161,9 @@ proof fn period_ends_its_sheet(timeline: Timeline, index: Size, period: Period, 
 }
 
 proof fn same_sheets(one: Eruption, other: Eruption, index: Size) {
-  require one.timeline == other.timeline, one.spoon == other.spoon
+  require one.timeline == other.timeline,
+    one.spoon == other.spoon,
+    identical(one.palette, other.palette)
   require every earlier in 0..=index {
     dated_on(one.events, one.timeline, earlier) == dated_on(other.events, one.timeline, earlier)
   }
