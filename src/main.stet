@@ -89,7 +89,7 @@ fn Options.format(self) -> Format {
 
 fn warn(message: Str) { io.print_error("volcano: {message}") }
 
-fn read_log(log: cli.FileOrDash, format: Format) -> List<Event> {
+fn read_log(log: cli.FileOrDash, format: Format, colors: Palette) -> List<Event> {
   bytes = io.reader_or_stdin(log.path()).read_all()
   parsed = events.parse(bytes.utf8() else fail NotText {}, format)
   for name in parsed.ignored_columns {
@@ -112,10 +112,19 @@ fn read_log(log: cli.FileOrDash, format: Format) -> List<Event> {
     warn("line {line}: a thousands comma may have split the size ({rows}). {advice}")
   }
 
+  warn_of_absent_kinds(parsed.events, colors)
   parsed.events
 }
 
 type NotText {}
+
+fn warn_of_absent_kinds(log: [Event], colors: Palette) {
+  for kind, paper in colors.chosen {
+    if not log.any(event => event.kind == kind) {
+      warn("no event has the kind \"{kind}\", so no foam is {paper.name}")
+    }
+  }
+}
 
 fn draw_sheet(sheet: Sheet, options: Options) -> Text {
   Poster { svg, has_covered_flag } = poster.draw(sheet, options.title, options.unit)
@@ -160,14 +169,14 @@ fn save_if_changed(path: Path, svg: Str) -> Outcome {
   if is_new { :new } else { :redrawn }
 }
 
-fn list_log(log: cli.FileOrDash, options: Options) {
-  read = read_log(log, options.format())
+fn list_log(log: cli.FileOrDash, colors: Palette, options: Options) {
+  read = read_log(log, options.format(), colors)
   if read.is_empty() { fail Refusal.no_events }
   for line in listing.lines(read) { Console.print(line) }
 }
 
 fn draw_log(log: cli.FileOrDash, colors: Palette, options: Options) {
-  eruption = Eruption.new(read_log(log, options.format()), options.spoon, colors)
+  eruption = Eruption.new(read_log(log, options.format(), colors), options.spoon, colors)
   if options.print is some(number) { return print_sheet(eruption, number, options) }
   folder: Path = options.out?.path() else "posters"
   save_sheets(eruption, options.sheets else eruption.sheet_count(), folder, options)
@@ -178,7 +187,9 @@ fn draw_invented(colors: Palette, options: Options) {
   count = options.print else options.sheets else 6
   text = invent.log(options.invent else :books, options.seed else 1, count)
     else fail Refusal.past_calendar
-  eruption = Eruption.new(events.parse(text).events, options.spoon, colors)
+  invented = events.parse(text).events
+  warn_of_absent_kinds(invented, colors)
+  eruption = Eruption.new(invented, options.spoon, colors)
   if options.print is some(number) { return print_sheet(eruption, number, options) }
   folder: Path = options.out?.path() else "posters/invented"
   save_sheets(eruption, count, folder, options)
@@ -189,7 +200,7 @@ fn draw_invented(colors: Palette, options: Options) {
 fn run(options: Options) {
   colors = palette.parse(options.colour)
   log = options.log else return draw_invented(colors, options)
-  if options.list { list_log(log, options) } else { draw_log(log, colors, options) }
+  if options.list { list_log(log, colors, options) } else { draw_log(log, colors, options) }
 }
 
 fn explain(refusal: Refusal) -> Text {

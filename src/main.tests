@@ -738,6 +738,38 @@ test "the first event of a chosen kind leaves finished sheets alone" with scenar
   })
 }
 
+fn absent_warning(kind: Str, color: Str) -> Text {
+  "volcano: no event has the kind \"{kind}\", so no foam is {color}\n"
+}
+
+test "a chosen kind that isn't in the log is pointed out, and colours nothing" with scenarios {
+  with_tool(() => {
+    _ = run_command("-", input: three_kinds)
+    (stdout, stderr) = (four_sheets("unchanged", "unchanged"), absent_warning("Novel", "navy"))
+    expect run_command("- --colour Novel=navy", input: three_kinds)
+      == CommandResult { stdout, stderr }
+  })
+}
+
+test "I'm told of each kind that's absent, in a log that's printed, listed or invented"
+    with scenarios {
+  with_tool(() => {
+    command = each("books.csv --print 2", "books.csv --list", "--print 2")
+    stderr = absent_warning("atlas", "navy") + absent_warning("Comic", "brown")
+    expect run_command("{command} --colour atlas=navy --colour Comic=brown")
+      == CommandResult { stdout: run_command(command).stdout, stderr }
+  })
+}
+
+test "a kind is absent if --only left it out, but not if it's on another sheet" with scenarios {
+  with_tool(() => {
+    (command, input) = ("- --print 1 --colour poetry=red", "date,kind,size,label\n{three_kinds}")
+    expect run_command(command, input: input).stderr == ""
+    expect run_command("{command} --only kind=novel", input: input).stderr
+      == left_out_warning("2 rows") + absent_warning("poetry", "red")
+  })
+}
+
 test "an export takes colours as its list does, and the list stays the same" with scenarios {
   with_tool(() => {
     colour = "--colour Paperback=navy"
