@@ -21,11 +21,27 @@ pub table Paper | main: Str | pale: Str {
   navy          | "#34457f" | "#b7c1ea"
 }
 
+// The ten papers, and then a colour for each degree of hue.
+pub const hue_count = 360
+pub const papers_and_hues = Paper.all.size + hue_count
+
 // When the papers run out, hues go round by the golden angle, which keeps neighbours apart.
 pub fn color(number: Size) -> Color {
   if Paper.all.get(number) is some(named) { return Color { main: named.main, pale: named.pale } }
-  hue = number * 137 % 360
+  if number >= papers_and_hues { return mid_tone(number - papers_and_hues) }
+  hue = number * 137 % hue_count
   Color { main: "hsl({hue},{45 + number % 3 * 12}%,47%)", pale: "hsl({hue},70%,86%)" }
+}
+
+// An odd stride visits all two million colours whose channels are from 86 to 213. Every paper and
+// hue has a channel outside that range.
+fn mid_tone(number: Size) -> Color {
+  spot = number * 1_296_121
+  channels = [spot / 128 / 128, spot / 128, spot].map(part => 86 + part % 128)
+  Color {
+    main: "#{channels.map(level => level.hex(2)).join("")}",
+    pale: "#{channels.map(level => (170 + level / 3).hex(2)).join("")}",
+  }
 }
 
 // Lifts pieces off the page, so that they cast a shadow. It needs `definitions` and `backing`.

@@ -810,6 +810,18 @@ test "a wrong --colour is refused, and nothing else is said or saved" with scena
   })
 }
 
+test "740 kinds have a colour each if any is chosen, and otherwise keep every byte" with scenarios {
+  log = List.filled_by(740, at => "2026-01-{(1 + at / 30).zero_pad(2)},k{at}\n").join("")
+  with_tool(() => {
+    svg = run_command("- --print 1 --colour k400=blue", input: log).stdout
+    expect Set.of(ruler.flags_of(ruler.shapes_of(svg)).map(flag => flag.band.fill)).size == 740
+
+    // This is from before colours could be chosen.
+    usual = run_command("- --print 1", input: log).stdout
+    expect codec.hex(sha256.sha256(usual)[..8]) == "4a452b8a52e4211b"
+  })
+}
+
 test "the help gives the ten colours" with scenarios {
   with_tool(() => {
     names = Paper.all.map(paper => paper.name)

@@ -44,7 +44,11 @@ pub fn Palette.assign(edit self, kind: Str) -> Size {
 
   var free = @next
   while @is_chosen(free) { free += 1 }
-  @others[kind] = free
   @next = free + 1
-  free
+
+  // With nothing chosen the hues go round again, as they do on sheets that are already printed.
+  repeats = @chosen.is_empty() and free >= craft.papers_and_hues
+  given = if repeats { Paper.all.size + (free - Paper.all.size) % craft.hue_count } else { free }
+  @others[kind] = given
+  given
 }
