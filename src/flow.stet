@@ -37,6 +37,10 @@ pub spec fn Piece.is_true(self, period: Period, spoon: Spoon) -> Bool {
     and @tongue.start == period.column(@event.date, @event.minute)
 }
 
+spec fn are_colored_by(pieces: [Piece], palette: Palette) -> Bool {
+  every piece in pieces { palette.gives(piece.event.kind, piece.color) }
+}
+
 // No tongue overlaps another, or rises above the surface.
 pub spec fn is_stacked(pieces: [Piece], surface: [Int]) -> Bool {
   are_apart(pieces) and every piece in pieces { piece.tongue.is_under(surface) }
@@ -218,6 +222,7 @@ fn Flow.new(palette: Palette) -> Flow {
 fn Flow.fill_sheet(edit self, index: Size, period: Period, spoon: Spoon, events: [Event]) -> Sheet {
   claim result.index == index and result.period == period and result.spoon == spoon
   claim result.shows(events)
+  claim are_colored_by(result.poured, @palette) and @palette.follows(old @palette)
   claim is_stacked(result.carried + result.poured, result.surface)
   claim result.surface.size == paper.width + 1
   claim every level in result.surface { level >= foam.thinnest }
@@ -233,6 +238,7 @@ fn Flow.fill_sheet(edit self, index: Size, period: Period, spoon: Spoon, events:
     }
 
     invariant every piece in poured { piece.tongue.nose() < 2 * paper.width }
+    invariant are_colored_by(poured, @palette) and @palette.follows(old @palette)
     invariant is_stacked(@carried + poured, @heap.levels)
     invariant @heap.levels[0] == (old @heap.levels)[0]
 

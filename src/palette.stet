@@ -10,6 +10,31 @@ pub type Palette {
   others: Map<Text, Size> = Map(),
   next: Size = 0,  // Every colour before this one is taken.
 }
+  claim every one, paper in @chosen {
+    every other, its_paper in @chosen { one == other or paper != its_paper }
+  }
+
+  claim every _, color in @others {
+    color < @next and every _, paper in @chosen { Int(paper) != color }
+  }
+
+  claim @chosen.is_empty() or every one, color in @others {
+    every other, its_color in @others { one == other or color != its_color }
+  }
+
+pub spec fn Palette.gives(self, kind: Str, color: Int) -> Bool {
+  if @chosen.get(kind) is some(paper) {
+    Int(paper) == color
+  } else {
+    @others.get(kind) is some(given) and given == color
+  }
+}
+
+// It has the same choices as the earlier palette, and no kind's colour has changed.
+pub spec fn Palette.follows(self, earlier: Palette) -> Bool {
+  identical(@chosen, earlier.chosen)
+    and every kind, color in earlier.others { @others.get(kind) == some(color) }
+}
 
 pub fn Palette.new() -> Palette { Palette {} }
 
@@ -39,6 +64,8 @@ fn Palette.is_chosen(self, color: Size) -> Bool { @chosen.any((_, paper) => Int(
 
 // A kind that has no colour yet takes the first that's free.
 pub fn Palette.assign(edit self, kind: Str) -> Size {
+  claim @gives(kind, result) and @follows(old self)
+
   if @chosen.get(kind) is some(paper) { return Int(paper) }
   if @others.get(kind) is some(color) { return color }
 

@@ -88,6 +88,33 @@ pub proof fn later_events_change_nothing(
   }
 }
 
+// A kind that's named has its paper, on whichever sheet it's poured.
+pub proof fn choices_are_followed(eruption: Eruption, index: Size) {
+  claim if eruption.sheet(index) is some(sheet) {
+    every piece in sheet.poured {
+      if eruption.palette.chosen.get(piece.event.kind) is some(wanted) {
+        piece.color == Int(wanted)
+      }
+    }
+  }
+
+  colors_last(eruption, index, index)
+}
+
+// Once any colour is chosen, two tongues on any sheets share a colour just when they share a kind.
+pub proof fn each_kind_has_its_own_color(eruption: Eruption, earlier: Size, index: Size) {
+  require earlier <= index, not eruption.palette.chosen.is_empty()
+  claim if eruption.sheet(earlier) is some(left) and eruption.sheet(index) is some(right) {
+    every one in left.poured {
+      every other in right.poured {
+        (one.color == other.color) == (one.event.kind == other.event.kind)
+      }
+    }
+  }
+
+  colors_last(eruption, earlier, index)
+}
+
 // The events up to the end of a day.
 spec fn until(events: [Event], day: time.Date) -> [Event] {
   events.filter(event => event.date.day_number() <= day.day_number())
@@ -171,4 +198,15 @@ proof fn same_sheets(one: Eruption, other: Eruption, index: Size) {
   claim identical(one.filled(index), other.filled(index))
 
   if index > 0 { same_sheets(one, other, index - 1) }
+}
+
+proof fn colors_last(eruption: Eruption, earlier: Size, index: Size) {
+  require earlier <= index
+  claim if eruption.filled(index) is some((_, flow)) {
+    identical(flow.palette.chosen, eruption.palette.chosen)
+      and eruption.sheet(earlier) is some(sheet)
+      and are_colored_by(sheet.poured, flow.palette)
+  }
+
+  if index > 0 { colors_last(eruption, min(earlier, index - 1), index - 1) }
 }
