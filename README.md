@@ -32,13 +32,25 @@ and hang them edge to edge with their bottoms level.
 | `--out FOLDER` | Where to save the sheets. |
 | `--sheets N` | How many to save. Use it to carry on through months with nothing logged. |
 | `--spoon SIZE` | The size that makes a 12 mm square of foam. By default it suits the first sheet. A later month that's several times as busy gets taller paper. A larger spoon avoids that, but it redraws every sheet, and those won't join any that you've printed. |
+| `--colour KIND=COLOUR` | Gives a kind one of the ten papers. Repeat it for other kinds. |
 
 It exits with 1 for a log that it can't draw, and with 2 for a wrong option, a missing column, or
 trouble with a file or standard output. It carries on, with a warning on standard error, if:
 - `--only` left some rows out
 - a column isn't read, or a size may have been split at a thousands comma
+- no event has a kind that `--colour` names
 - flags cover each other on a sheet
 - the folder has sheets past the last one saved, as after a mistyped date. It removes none of them.
+
+## Choosing colours
+The papers are red, yellow, teal, purple, pink, blue, green, plum, brown and navy.
+
+    out/volcano books.csv --colour novel=blue --colour poetry=red
+
+Kinds that you don't name take the remaining papers in that order, as they first appear, so the
+comics are yellow. Keep your choices the same from month to month, since a new one can recolour other
+kinds too. A paper is kept for its kind even if the log doesn't have that kind yet, so that your
+first poem doesn't change the sheets on your wall.
 
 ## Drawing an export
 Options say how to read another program's CSV, and nothing is guessed. Check them with `--list`,
@@ -79,6 +91,7 @@ These are proved of the numbers that each sheet is drawn from, for every log and
 of the claims are in src/promises.stet.
 - Later events never change a finished sheet. If two logs can be drawn, and have the same events up
   to a sheet's last day, that sheet's numbers are the same, with the same `--spoon` or with none.
+  That includes its colours, so long as the same ones are chosen.
 - Sheets join. The foam enters a sheet at the very height at which it left the one before, and each
   tongue that runs over the edge is on the next sheet too, with the same shape.
 - Each event that was read has one tongue, which starts at its date and time on its own month's
@@ -89,6 +102,9 @@ of the claims are in src/promises.stet.
   whole sheet.
 - The foam's surface is never less than 0.9 mm above the floor, and the paper's height is worked
   out with room for its highest point.
+- A chosen kind's tongues have its paper's number. Once any paper is chosen, two tongues on any
+  sheets have the same colour number just when they're of the same kind. Reading `--colour`, and
+  turning numbers into colours, are only tested.
 
 Two things are proved of reading a log. If it's accepted, its events and the rows left out add up to
 all of its rows, apart from blank ones and a header. And an hour with AM or PM is turned into the
@@ -104,6 +120,9 @@ SVG. None says that a sound log is accepted, or that the program finishes withou
 - That on a sheet of up to 400 events no flag covers another or the debris, and that each flag's
   lettering is within its cloth. Generated crowds are read back from the SVG, and four are checked
   in Chromium's pixels. Four sheets whose flags all have room upright are on record, byte for byte.
+- That choosing colours changes nothing else in a file, that other kinds take the remaining papers
+  in order, and that the first 300,000 colours all differ on a screen. Also that kinds have their
+  own colours when none is chosen.
 - That each warning is given when it should be, and at no other time, and the exit code when
   standard output is on a full disk.
 - That a sheet is as sharp opened by itself as inside a page. Where Chromium is installed, the two
@@ -139,6 +158,7 @@ Files are replaced without asking. Copy invented.csv before you edit it, and giv
 
 Only the first ten kinds are promised colours that are easy to tell apart. Kinds are compared
 exactly as typed, so Novel and novel are two, and so are é and an e with a separate accent.
+Without `--colour`, colours repeat after 370 kinds. With it, they last for two million.
 
 A log of 300,000 events over five years takes about ten seconds, and makes sheets of 18 MB each. A
 month that dwarfs the first costs far more: 20,000 events after a month with one take over 3 GB of
