@@ -87,31 +87,31 @@ prints a plain log that would give the very same sheets:
 | `--unit ml` | Lets a size end in that unit, and shows it on the spoonful's card. Keep it the same from month to month, as you do the title. |
 
 ## What's proved
-These are proved of the numbers that each sheet is drawn from, for every log and every spoon. Most
-of the claims are in src/promises.stet.
-- Later events never change a finished sheet. If two logs can be drawn, and have the same events up
-  to a sheet's last day, that sheet's numbers are the same, with the same `--spoon` or with none.
-  That includes its colours, so long as the same ones are chosen.
+These are proved of the numbers that each sheet is drawn from, for every log and every spoon. They
+begin once the log has been read and sorted, and stop before a sheet is drawn as SVG. Most of the
+claims are in src/promises.stet.
+- Later events never change a finished sheet, so long as you keep the same `--spoon` and `--colour`
+  options, or use none. The earlier events have to stay the same too, and so does the order of any
+  rows that have the same date and time.
 - Sheets join. The foam enters a sheet at the very height at which it left the one before, and each
   tongue that runs over the edge is on the next sheet too, with the same shape.
 - Each event that was read has one tongue, which starts at its date and time on its own month's
-  sheet. A sheet has as many flags as events, but where they stand is only tested.
+  sheet. A sheet has as many flags as events. Their places, words and colours are only tested.
 - A tongue's area is in proportion to its event's size, to the nearest 0.0009 mm², at one scale for
   all of the sheets.
-- No tongue overlaps another. That there's no gap is proved of a single pour, and only tested of a
-  whole sheet.
+- No tongue overlaps another. That a sheet has no gaps between its tongues is only tested.
 - The foam's surface is never less than 0.9 mm above the floor, and the paper's height is worked
   out with room for its highest point.
-- A chosen kind's tongues have its paper's number. Once any paper is chosen, two tongues on any
-  sheets have the same colour number just when they're of the same kind. Reading `--colour`, and
-  turning numbers into colours, are only tested.
+- If you use `--colour`, each kind that you name has its paper on every sheet, and every other kind
+  keeps a paper of its own. The proof knows papers only by number. That the option picks the right
+  number, and that different numbers look different, are only tested.
 
-Two things are proved of reading a log. If it's accepted, its events and the rows left out add up to
-all of its rows, apart from blank ones and a header. And an hour with AM or PM is turned into the
-right one of the 24. Finding the rows, choosing among them and reading their cells are only tested.
+In reading a log, it's proved that an hour with AM or PM is turned into the right one of the 24.
+That no row goes missing is only partly proved. Each row that's found is counted as the header, an
+event or a row left out. Finding the rows, choosing among them, reading their cells and keeping all
+of the events while they're sorted are only tested.
 
-The other proofs begin once the log has been read and sorted, and stop before a sheet is drawn as
-SVG. None says that a sound log is accepted, or that the program finishes without a crash.
+It isn't proved that a sound log is accepted, or that the program finishes without a crash.
 
 ## What's only tested
 - That the SVG shows those numbers. Tests read the files back, and measure the tongues' areas,
