@@ -17,6 +17,20 @@ test "a label may hold commas and quotes" {
   expect parse("2026-03-14,record,1,The 12\" mix").events[0].label == "The 12\" mix"
 }
 
+test "with no header, blank cells are part of a label only if something follows them" {
+  (written, label) = each(
+    ("Emma|", "Emma"),
+    ("| ", ""),
+    ("\"Maus\"|\"\"|\"\"", "Maus"),
+    ("\"Emma|\"", "Emma|"),
+    ("\"Girl| Woman| Other\"|", "Girl| Woman| Other"),
+    ("Ariel||lent to Sam|", "Ariel||lent to Sam"),
+  )
+  separator = each(",", ";")
+  expect parse("2026-01-03|a|1|{written}".replace("|", separator)).events[0].label
+    == label.replace("|", separator)
+}
+
 test "a quote that's left open is refused by its line, and takes no later row into its label" {
   closing = each("The 12\"", "\"", "\"I, Robot\"")
   text = """

@@ -90,6 +90,33 @@ test "later rows leave the saved sheets alone, however the log is kept" (
   with_tool(() => expect_finished_sheets_kept(diary, later.first_items(3), layout))
 }
 
+const unpadded_books =
+  "2026-01-03,novel,320,Emma\n2026-01-05,comic,90\n2026-02-10,poetry,90,Ariel\n"
+
+const padded_books: Str = """
+  2026-01-03,novel,320,Emma,
+  2026-01-05,comic,90,,
+  2026-02-10,poetry,90,Ariel,
+  2026-03-01,novel,210,Persuasion,lent to Sam
+
+  """
+
+test "a note in March, which pads the other rows, leaves finished sheets alone" with scenarios {
+  with_tool(() => {
+    expect run_command("- --out shelf", input: unpadded_books).stdout == """
+      shelf/sheet-001.svg: January 2026, 2 events (new)
+      shelf/sheet-002.svg: February 2026, 1 event (new)
+
+      """
+    expect run_command("- --out shelf", input: padded_books).stdout == """
+      shelf/sheet-001.svg: January 2026, 2 events (unchanged)
+      shelf/sheet-002.svg: February 2026, 1 event (unchanged)
+      shelf/sheet-003.svg: March 2026, 1 event (new)
+
+      """
+  })
+}
+
 test "a first sheet of two months is finished when the second is over" with scenarios {
   with_tool(() => {
     spoon = each("", "--spoon 20")
