@@ -293,6 +293,45 @@ test "each row is its own event, or the first that can't be read is refused by i
   expect first_bad_line is none and log.events == wanted
 }
 
+// The ways to write a blank cell.
+table Blank     | written: Str {
+  empty         | ""
+  space         | " "
+  wide_space    | "\u{a0}"
+  quotes        | "\"\""
+  spaced_quotes | " \" \" "
+  quoted_tab    | "\"\t\""
+}
+
+// What a cell after the size may hold. A bar stands for the log's separator.
+table Entry     | written: Str {
+  empty         | ""
+  word          | "Emma"
+  number        | "432"
+  inches        | "12\""
+  separators    | "Hello,;"
+  quoted        | "\"Emma|\""
+  quoted_quotes | " \"a|\"\"\"\"\""
+  quoted_blank  | "\"\""
+}
+
+type Width = Int where 1 <= it <= 8
+data Padded { most_cells: Width, entries: List<Entry>, padding: List<Blank> }
+
+test "blank cells at the ends of its rows never change what a log means" (rows: List<Padded>) {
+  var plain = "", padded = ""
+  for row in rows {
+    cells = ["2026-03-01", "film", "2"] + row.entries.map(entry => entry.written)
+    line = cells.first_items(row.most_cells).join("|")
+    plain.add("{line}\n")
+    padded.add("{line}{row.padding.map(blank => "|{blank.written}").join("")}\n")
+  }
+
+  separator = each(",", ";", "\t")
+  log = parse(plain.replace("|", separator))
+  expect log.events.size == rows.size and parse(padded.replace("|", separator)) == log
+}
+
 // How many of its four cells a row has. A row with none is a blank line.
 type CellCount = Int where 0 <= it <= 4
 

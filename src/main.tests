@@ -49,15 +49,21 @@ table LineEnd | text: Str {
   old_mac     | "\r"
 }
 
-fn Layout.csv(self, log: [Event]) -> Text {
-  var rows = log.map(event => [
+// If the last event has a note in a fifth column, every other row is padded as a spreadsheet would.
+fn Layout.csv(self, log: [Event], has_note: Bool = false) -> Text {
+  var rows: List<List<Text>> = log.map(event => [
     "{event.date} {(event.minute / 60).zero_pad(2)}:{(event.minute % 60).zero_pad(2)}",
     "{event.kind}",
     "{event.size}",
     "{event.label}",
   ])
+  if has_note { rows[log.size - 1].push("lent to Sam") }
   if @is_newest_first { rows.reverse() }
   if @has_header { rows.insert(0, ["date", "kind", "size", "label"]) }
+  for edit row in rows {
+    row.grow_to(if has_note { 5 } else { 4 }, "")
+  }
+
   rows.map(row => row.join(@separator.text) + @line_end.text).join("")
 }
 
@@ -65,7 +71,7 @@ fn saved_sheet(index: Int) -> Text {
   read_file("posters/sheet-{(index + 1).zero_pad(3)}.svg") else panic("that sheet wasn't saved")
 }
 
-fn expect_finished_sheets_kept(diary: Diary, later: [Step], layout: Layout) {
+fn expect_finished_sheets_kept(diary: Diary, later: [Step], layout: Layout, has_note: Bool) {
   command = if diary.spoon.size is some(spoon) { "log.csv --spoon {spoon}" } else { "log.csv" }
   log = diary.log(4)
   finished = diary.sheet_of(log[log.size - 1].date) + 1
@@ -74,7 +80,7 @@ fn expect_finished_sheets_kept(diary: Diary, later: [Step], layout: Layout) {
   before = List.filled_by(finished, index => saved_sheet(index))
 
   longer = log + diary.events_after_sheet(finished - 1, later)
-  write_file("log.csv", layout.csv(longer))
+  write_file("log.csv", layout.csv(longer, has_note and longer.size > log.size))
   result = run_command(command)
   expect result.exit_code == 0 and result.stdout.count("(unchanged)") == finished
   after = List.filled_by(diary.sheet_of(longer[longer.size - 1].date) + 1, at => saved_sheet(at))
@@ -86,8 +92,9 @@ test "later rows leave the saved sheets alone, however the log is kept" (
   diary: Diary,
   later: List<Step>,
   layout: Layout,
+  has_note: Bool,
 ) with scenarios {
-  with_tool(() => expect_finished_sheets_kept(diary, later.first_items(3), layout))
+  with_tool(() => expect_finished_sheets_kept(diary, later.first_items(3), layout, has_note))
 }
 
 const unpadded_books =
