@@ -13,7 +13,8 @@
 ## Rules that must always hold
 1. My sheets join exactly: the foam leaves one at the very heights at which it enters the next.
 2. A sheet that's on my wall stays right: logging later events never changes a byte of it.
-   Nor does it change how any row is read, even in an export that's newest first.
+   Nor does it change how any row is read, even in an export that's newest first, or if my
+   spreadsheet pads the earlier rows.
 3. Each tongue's area is true to its event's size, at one scale for all of the sheets, and no tongue
    hides another or is cut off by the top of the paper.
 4. The flow never breaks, however long I log nothing, and it leaves by the right-hand edge.
@@ -70,6 +71,8 @@
   would in a row, in any form that's being read, the quote is taken to be left open, and its row is
   refused. An open quote that takes in no readable date can't be told from a long label.
 - With no header, all that follows the size is the label, so a separator in it needs no quotes.
+  Blank cells at the end of a row, quoted or not, are no part of it, but those with something after
+  them are. So a label that ends with the separator needs quotes, as in `"Emma,"`.
 - A row is suspect if the log is separated by commas, its size is one to three digits, and its label
   is the next cell and starts with exactly three digits, followed by nothing, a comma or a point.
   Quotes, a header and spaces round a cell make no difference. It's read like any other row, and the

@@ -227,10 +227,12 @@ fn columns_named(names: [Text]) -> Columns? {
   }
 }
 
+// A spreadsheet pads every row to its longest, so blank cells at the end are no part of the label.
 fn with_label_joined(cells: [Text], separator: csv.Separator) -> List<Text> {
   if cells.size <= 4 { return copy cells }
+  last = cells[3..].find_last_where(cell => not cell.is_blank()) else 0
   var joined = copy cells[..3]
-  joined.push(cells[3..].join("{Char(separator)}"))
+  joined.push(cells[3..4 + last].join("{Char(separator)}"))
   joined
 }
 
