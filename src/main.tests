@@ -707,6 +707,21 @@ test "with no log it invents one, and saves it beside the sheets" with scenarios
   })
 }
 
+fn forgotten_log_refusal(folder: Str) -> CommandResult {
+  advice = "Give a log, or - for standard input, or another folder with --out"
+  refusal("{folder} has sheets but no invented.csv, so no log is invented there. {advice}", 2)
+}
+
+test "forgetting the log doesn't replace my sheets with invented ones" with scenarios {
+  with_tool(() => {
+    _ = run_command("- --out shelf", input: padded_books)
+    forgetful = "--out shelf {each("", "--invent goals", "--sheets 1", "--colour atlas=red")}"
+    expect run_command(forgetful, input: unpadded_books) == forgotten_log_refusal("shelf")
+    expect read_file("shelf/invented.csv") is none and read_file("shelf/sheet-004.svg") is none
+    expect run_command("- --out shelf", input: padded_books).stdout.count("(unchanged)") == 3
+  })
+}
+
 const three_kinds =
   "2026-01-03,novel,320,Emma\n2026-01-06,comic,296,Maus\n2026-04-10,poetry,90,Ariel\n"
 
