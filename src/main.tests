@@ -2,6 +2,7 @@
 import codec
 import random
 import sha256
+import tasks
 import server/scenarios { CommandResult, read_file, run_command, write_file }
 import ./exports { Export, Row, Separator }
 import ./helpers { Diary, Step, coffees, cup_goals, reading_week }
@@ -719,6 +720,48 @@ test "forgetting the log doesn't replace my sheets with invented ones" with scen
     expect run_command(forgetful, input: unpadded_books) == forgotten_log_refusal("shelf")
     expect read_file("shelf/invented.csv") is none and read_file("shelf/sheet-004.svg") is none
     expect run_command("- --out shelf", input: padded_books).stdout.count("(unchanged)") == 3
+  })
+}
+
+test "whatever a folder holds, an invented log replaces its sheets only beside an invented.csv"
+    with scenarios {
+  set_time_limit(120s)
+  (option, folder) = each(("", "posters/invented"), ("-o wall", "wall"))
+  names = ["sheet-001.svg", "sheet-002.svg", "sheet-003.svg", "invented.csv"]
+  held = [each(false, true), each(false, true), each(false, true), each(false, true)]
+  with_tool(() => {
+    for at, name in names {
+      if held[at] { write_file("{folder}/{name}", "mine") }
+    }
+
+    before = names.map(name => read_file("{folder}/{name}"))
+    result = run_command("{option} --sheets 2")
+    after = names.map(name => read_file("{folder}/{name}"))
+    expect held[3] or [0, 1, 2].all(at => not held[at] or after[at] == "mine")
+
+    if (held[0] or held[1]) and not held[3] {
+      expect result == forgotten_log_refusal(folder) and after == before
+    } else {
+      expect result.exit_code == 0 and [0, 1, 3].all(at => after[at] != before[at])
+    }
+
+    expect run_command("--print 1").exit_code == 0
+  })
+}
+
+test "an invented run can be repeated or extended, wherever it was interrupted" with scenarios {
+  set_time_limit(120s)
+  with_tool(() => {
+    _ = simulate(() => run_command("-o wall --sheets 1"))
+    expect run_command("-o wall --sheets {each(1, 2)}").exit_code == 0
+  })
+}
+
+test "two invented runs at once don't take each other's sheets for real ones" with scenarios {
+  set_time_limit(120s)
+  with_tool(() => {
+    results = simulate(only: [], () => tasks.map_index(2, _ => run_command("-o wall --sheets 1")))
+    expect results.all(result => result.exit_code == 0)
   })
 }
 
