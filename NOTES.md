@@ -31,6 +31,7 @@
 11. Choosing colours changes nothing but colours: every tongue and flag keeps its shape and place,
     and the key keeps its order.
 12. Smeared foam would fail the checks that always run.
+13. An invented log never replaces a sheet in a folder that has no invented.csv.
 
 ## Other rules
 - A sheet is a calendar month. It counts as finished once its month is over.
@@ -111,6 +112,9 @@
 - A long label is cut short on its flag, and shown in full when the pointer rests on it.
 - The head teacher and the debris need deep foam, and the cat needs about four days of dribble.
 - An invented log always starts on 1 September 2026, so asking for more sheets continues it.
+- With no log, a folder that has any of the sheets to be saved, but no invented.csv, is refused with
+  2, and nothing is saved or printed. `--print` looks at no folder. invented.csv is saved before its
+  sheets, so a run that's interrupted can be repeated or extended.
 - Files that are already in the folder are replaced if they differ, and never removed.
 - After saving, if the folder has the sheet numbered one past the last saved, one warning names it.
   That goes for `--sheets` and invented logs too.

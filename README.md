@@ -35,7 +35,9 @@ and hang them edge to edge with their bottoms level.
 | `--colour KIND=COLOUR` | Gives a kind one of the ten papers. Repeat it for other kinds. |
 
 It exits with 1 for a log that it can't draw, and with 2 for a wrong option, a missing column, or
-trouble with a file or standard output. It carries on, with a warning on standard error, if:
+trouble with a file or standard output. It also exits with 2, and saves nothing, if you give no log
+and it would replace sheets in a folder that has no invented.csv. It carries on, with a warning on
+standard error, if:
 - `--only` left some rows out
 - a column isn't read, or a size may have been split at a thousands comma
 - no event has a kind that `--colour` names
@@ -132,6 +134,8 @@ It isn't proved that a sound log is accepted, or that the program finishes witho
 - That a sheet from an earlier version joins the next from this one. Four joins are on record.
 - That the command saves each sheet under its own name, and that later rows don't change a byte of
   a finished file. The compiler does check that drawing reads no clock, file or setting.
+- That an invented log replaces no sheet in a folder without invented.csv, and that an invented run
+  can be repeated or extended after a kill, a power cut or a failing disk.
 - That each row of the log becomes the right event, or is refused by its line. Generated logs try
   each separator, short rows, quotes that are left open and repeated columns.
 - That an export is read as its options say, gives the same sheets as its `--list`, and leaves
@@ -154,7 +158,8 @@ A log that starts after the 15th has two months on its first sheet, so don't pri
 second is over.
 
 Files are replaced without asking. Copy invented.csv before you edit it, and give each log its own
-`--out`.
+`--out`. A folder that has invented.csv isn't protected if you forget the log, so remove that file
+before you keep real sheets there.
 
 Only the first ten kinds are promised colours that are easy to tell apart. Kinds are compared
 exactly as typed, so Novel and novel are two, and so are é and an e with a separate accent.

@@ -182,20 +182,39 @@ fn draw_log(log: cli.FileOrDash, colors: Palette, options: Options) {
   save_sheets(eruption, options.sheets else eruption.sheet_count(), folder, options)
 }
 
-// These go in a folder of their own, so that a forgotten LOG doesn't overwrite real sheets.
+// By default these go in a folder of their own, apart from real sheets.
 fn draw_invented(colors: Palette, options: Options) {
   count = options.print else options.sheets else 6
+  folder: Path = options.out?.path() else "posters/invented"
+  if options.print is none and has_real_sheets(folder, count) {
+    fail RealSheets { folder: "{folder}" }
+  }
+
   text = invent.log(options.invent else :books, options.seed else 1, count)
     else fail Refusal.past_calendar
   invented = events.parse(text).events
   warn_of_absent_kinds(invented, colors)
   eruption = Eruption.new(invented, options.spoon, colors)
   if options.print is some(number) { return print_sheet(eruption, number, options) }
-  folder: Path = options.out?.path() else "posters/invented"
-  save_sheets(eruption, count, folder, options)
+
+  // The log is saved first, or the sheets of an interrupted run would pass for real ones.
+  io.make_folders(folder)
   io.save("{folder}/invented.csv", text)
+  save_sheets(eruption, count, folder, options)
   Console.print("{folder}/invented.csv: the log")
 }
+
+// Whether any of the first `count` sheets is there with no invented log. The log is looked for
+// last, since another run may be saving it and then its sheets.
+fn has_real_sheets(folder: Path, count: Size) -> Bool {
+  for index in 0..count {
+    if io.exists("{folder}/{file_name(index)}") { return not io.exists("{folder}/invented.csv") }
+  }
+
+  false
+}
+
+type RealSheets { folder: Text }
 
 fn run(options: Options) {
   colors = palette.parse(options.colour)
@@ -220,6 +239,11 @@ fn explain_row(row: BadRow, unit: Str) -> Text {
 fn explain_missing(missing: MissingColumn) -> Text {
   names = missing.header.map(name => "\"{name.trim()}\"").join(", ")
   "there's no column \"{missing.name}\" in the header, which has {names}"
+}
+
+fn explain_real_sheets(found: RealSheets) -> Text {
+  advice = "Give a log, or - for standard input, or another folder with --out"
+  "{found.folder} has sheets but no invented.csv, so no log is invented there. {advice}"
 }
 
 fn explain_choice(bad: BadChoice) -> Text {
@@ -258,6 +282,7 @@ fn run_command_line() -> u8 {
       BadRow(row) => report(1, explain_row(row, options.unit))
       MissingColumn(missing) => report(2, explain_missing(missing))
       BadChoice(bad) => report(2, explain_choice(bad))
+      RealSheets(found) => report(2, explain_real_sheets(found))
       Refusal(refusal) => report(1, explain(refusal))
       io.Error(error) => report(2, "{error}")
     }

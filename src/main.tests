@@ -357,6 +357,7 @@ test "after any runs, I'm told of the first sheet that's left over, and none is 
 ) with scenarios {
   with_tool(() => {
     var most_saved = Map<Text, Int>()
+    write_file("wall/invented.csv", "")  // This lets invented sheets replace real ones.
     for (saving, count) in runs {
       sheets = if saving is :by_log | :elsewhere { "" } else { "--sheets {count}" }
       result = run_command("{saving.options} {sheets}", input: "2026-01-01\n2026-0{count}-02\n")
@@ -760,7 +761,8 @@ test "an invented run can be repeated or extended, wherever it was interrupted" 
 test "two invented runs at once don't take each other's sheets for real ones" with scenarios {
   set_time_limit(120s)
   with_tool(() => {
-    results = simulate(only: [], () => tasks.map_index(2, _ => run_command("-o wall --sheets 1")))
+    results =
+      simulate(only: [:slow], () => tasks.map_index(2, _ => run_command("-o wall --sheets 1")))
     expect results.all(result => result.exit_code == 0)
   })
 }
