@@ -17,6 +17,11 @@ test "a label may hold commas and quotes" {
   expect parse("2026-03-14,record,1,The 12\" mix").events[0].label == "The 12\" mix"
 }
 
+test "with no header, a quote after a comma is part of the label" {
+  label = each(`David Bowie, "Heroes"`, `David Bowie, "Heroes" (live)`, `She said "yes," twice`)
+  expect parse("2026-01-03,song,1,{label}").events[0].label == label
+}
+
 test "with no header, blank cells are part of a label only if something follows them" {
   (written, label) = each(
     ("Emma|", "Emma"),

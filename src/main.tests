@@ -426,6 +426,49 @@ test "--list prints the events, and saves nothing" with scenarios {
   })
 }
 
+test "with no header, a label keeps its quotes, and loses only blank cells at its end"
+    with scenarios {
+  commas = """
+    2026-01-03,song,1,David Bowie, "Heroes"
+    2026-01-04,song,1,David Bowie, "Heroes" (live),,
+    2026-01-05,song,1,She said "yes," twice
+    2026-01-06,song,1,"Girl, Woman, Other",
+    2026-01-07,song,1,"Emma,"
+    "2026-01-08","song","1","Maus","",""
+    2026-01-09,song,1,,\u{20}
+    2026-01-10,song,1,Ariel,,lent to Sam,
+
+    """
+  commas_listed = """
+    2026-01-03 00:00,song,1,"David Bowie, ""Heroes\"\"\"
+    2026-01-04 00:00,song,1,"David Bowie, ""Heroes"" (live)"
+    2026-01-05 00:00,song,1,"She said ""yes,"" twice"
+    2026-01-06 00:00,song,1,"Girl, Woman, Other"
+    2026-01-07 00:00,song,1,"Emma,"
+    2026-01-08 00:00,song,1,Maus
+    2026-01-09 00:00,song,1,
+    2026-01-10 00:00,song,1,"Ariel,,lent to Sam"
+
+    """
+  semicolons = """
+    2026-01-03;song;1;Low; "Heroes";;\r
+    2026-01-04;song;1;Hello,;\r
+    2026-01-05;song;;;;\r
+
+    """
+  semicolons_listed = """
+    2026-01-03 00:00,song,1,"Low; ""Heroes\"\"\"
+    2026-01-04 00:00,song,1,"Hello,"
+    2026-01-05 00:00,song,1,
+
+    """
+  (log, listed) = each((commas, commas_listed), (semicolons, semicolons_listed))
+  with_tool(() => {
+    expect run_command("- --list", input: log)
+      == CommandResult { stdout: "date,kind,size,label\n{listed}" }
+  })
+}
+
 test "--list prints nothing of a log that has a bad row, or no events" with scenarios {
   with_tool(() => {
     expect run_command("- --list", input: books + "soon")
