@@ -337,6 +337,59 @@ test "blank cells at the ends of its rows never change what a log means" (rows: 
   expect log.events.size == rows.size and parse(padded.replace("|", separator)) == log
 }
 
+// What someone may type in the middle of a label.
+table Stroke | typed: Str {
+  word       | "yes"
+  quote      | "\""
+  separator  | "|"
+  opening    | "| \""
+  others     | ",;\t"
+  space      | " "
+  date       | "2001-01-01"
+}
+
+// The cells before a label, and the kind that they give.
+table Lead  | written: Str                       | kind: Str {
+  plain     | "2026-03-01|a|2|"                  | "a"
+  blank     | "2026-03-01||| "                   | "event"
+  inches    | "2026-03-01|12\"|2|"               | "12\""
+  quoted    | "\"March 1, 2026\"|date|\"2\"|"    | "date"
+  divided   | "2026-03-01| \"a\"\"|\"\"b\" |2|"  | "a\"|\"b"
+  two_lines | "\n||\"\"\n2026-03-01|\"a\nb\"|2|" | "a b"
+}
+
+data Typed { lead: Lead, strokes: List<Stroke>, ends_in_quote: Bool, padding: List<Blank> }
+
+test "with no header, a label that doesn't start with a quote is read as it was typed" (
+  rows: List<Typed>,
+  has_byte_order_mark: Bool,
+) {
+  separator = each(",", ";", "\t")
+  var text = if has_byte_order_mark { "\u{feff}" } else { "" }, wanted = List<Text>()
+  for row in rows {
+    middle = row.strokes.map(stroke => stroke.typed).join("")
+    label = "A{middle}z{if row.ends_in_quote { "\"" } else { "" }}"
+    text.add("{row.lead.written}{label}{row.padding.map(blank => "|{blank.written}").join("")}\n")
+    wanted.push("{row.lead.kind}: {label}".replace("|", separator).words().list().join(" "))
+  }
+
+  read = parse(text.replace("|", separator)).events
+  expect read.map(event => "{event.kind}: {event.label}") == wanted
+}
+
+test "with a header, the cells after the third are CSV, in the header too" {
+  format = each(Format {}, Format { choices: Choices { label: "label" } })
+  header = each(
+    `date,kind,size,mood,label`,
+    `"DATE",kind,size,mood, "label"`,
+    ",,\n\"Date\",\"a\nb\",,\"\",\"label\"",
+  )
+  expect parse("{header}\n2026-03-01,a,1,fine, \"I,\nRobot\"", format).events[0].label == "I, Robot"
+  expect parse("a,b,c,d,\"date\"\n,,,x,\"2026-03-01\"").events
+    == [Event { date: day("2026-03-01") }]
+  expect parse("{header},\"a\" b", format) fails BadRow { problem: :bad_quotes, .. }
+}
+
 // How many of its four cells a row has. A row with none is a blank line.
 type CellCount = Int where 0 <= it <= 4
 
