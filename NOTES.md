@@ -74,6 +74,9 @@
 - With no header, all that follows the size is the label, so a separator in it needs no quotes.
   Blank cells at the end of a row, quoted or not, are no part of it, but those with something after
   them are. So a label that ends with the separator needs quotes, as in `"Emma,"`.
+- With no header, a label that doesn't start with a quote is the rest of its line as typed, quotes
+  and all, so it never runs on to the next line. One that does, after any spaces, is CSV cells, which
+  are joined by the separator. In any label, a run of spaces becomes one, and none is kept at its ends.
 - A row is suspect if the log is separated by commas, its size is one to three digits, and its label
   is the next cell and starts with exactly three digits, followed by nothing, a comma or a point.
   Quotes, a header and spaces round a cell make no difference. It's read like any other row, and the

@@ -13,7 +13,8 @@ the log itself in posters/invented/:
 
 A log is CSV, with a date, a kind, a size and a label on each row. Only the date is needed, and it
 may have a time. A header row can name those four columns in any order. Write sizes as 1200 or 2.5,
-since a comma ends the cell: `steps,10,432` is a size of 10 with the label 432.
+since a comma ends the cell: `steps,10,432` is a size of 10 with the label 432. With no header, the
+label is the rest of the line, commas, quotes and all, less any blank cells at its end.
 
     cat > books.csv <<END
     2026-01-03,novel,320,Emma
@@ -137,7 +138,8 @@ It isn't proved that a sound log is accepted, or that the program finishes witho
 - That an invented log replaces no sheet in a folder without invented.csv, and that an invented run
   can be repeated or extended after a kill, a power cut or a failing disk.
 - That each row of the log becomes the right event, or is refused by its line. Generated logs try
-  each separator, short rows, quotes that are left open and repeated columns.
+  each separator, short rows, padded rows, quotes in labels, quotes that are left open and repeated
+  columns.
 - That an export is read as its options say, gives the same sheets as its `--list`, and leaves
   finished sheets alone next month. Generated exports try each form of date, time and size, in both
   orders, and one of 300,000 rows is written and checked by Python.
@@ -150,6 +152,10 @@ There's room for 400 flags on a sheet, however the events are bunched. Where a f
 above its tongue, its toothpick leans, or it flies in front of the foam. On a fuller sheet they all
 stand upright, and may cover each other or the debris. Even on a quiet sheet, a flag can hide the
 tip of a chair or the head teacher's shoe.
+
+With no header, a label that starts with a quote is read as CSV, so `"Heroes" (live)` is refused.
+Write it as `"""Heroes"" (live)"`. A label that ends with the separator needs quotes too, as in
+`"Emma,"`. Any other label ends with its line, so a note on several lines after it needs a header.
 
 A cell on several lines, such as a review, is refused if a date stands by itself in it, even in a
 column that isn't read. It can't be told from a quote that was left open.

@@ -4,6 +4,7 @@ import time
 import unicode
 import ./choices { CellTest, Choices }
 import ./dates { DateOrder }
+import ./labels
 import ./sizes { DecimalMark }
 
 pub type Amount = Decimal(6)
@@ -82,8 +83,14 @@ pub fn parse(written: Str, format: Format = Format {}) -> EventLog {
   text = with_plain_line_ends(written)
   lines = text.lines()
   separator = separator_of(lines, order)
+  has_header =
+    format.choices.names_a_column() or is_header(labels.first_row(text, separator), order)
   leniency = csv.Leniency { quotes: :allow_bare, trim_around_quotes: true }
-  strict = csv.repair(text, separator, leniency)
+  strict = csv.repair(
+    if has_header { text } else { labels.in_quotes(text, separator) },
+    separator,
+    leniency,
+  )
   var reader = csv.reader(strict, separator), log = EventLog { events: [] }
   var header: Columns? = none
   spec var rows = 0
@@ -102,8 +109,8 @@ pub fn parse(written: Str, format: Format = Format {}) -> EventLog {
       continue
     }
 
-    if header is none and log.events.is_empty() and not starts_with_date(reader.row, order) {
-      names = reader.row.map(cell => cell.trim().lower_ascii())
+    if header is none and has_header {
+      names = names_in(reader.row)
       header = columns_named(names)
       if header is some(columns) {
         for at, name in names {
@@ -114,7 +121,7 @@ pub fn parse(written: Str, format: Format = Format {}) -> EventLog {
       }
     }
 
-    // Without a header the label comes last, so a comma in it needs no quotes.
+    // Without a header the label comes last, so it takes in any cells that follow it.
     cells = if header is none { with_label_joined(reader.row, separator) } else { copy reader.row }
     columns = header else default_columns
     if cells.size > columns.count { fail BadRow { line: reader.line, problem: :too_many_cells } }
@@ -183,7 +190,7 @@ fn has_unclear_comma(line: Str, separator: csv.Separator, order: DateOrder?) -> 
 }
 
 // What follows a line's first cell if that's quoted, and otherwise the whole line.
-fn after_quoted_cell(line: Str) -> Str {
+pub fn after_quoted_cell(line: Str) -> Str {
   var rest = line
   while rest.strip_prefix("\"") is some(quoted) { rest = quoted.cut('"').1 else "" }
   rest
@@ -211,6 +218,12 @@ fn is_date(text: Str, order: DateOrder?) -> Bool {
 }
 
 // A row that starts with a date is an event, even if its kind or label is the word "date".
+fn is_header(row: [Text], order: DateOrder?) -> Bool {
+  names_in(row).has("date") and not starts_with_date(row, order)
+}
+
+fn names_in(row: [Text]) -> List<Text> { row.map(cell => cell.trim().lower_ascii()) }
+
 fn starts_with_date(row: [Text], order: DateOrder?) -> Bool {
   starts_with_iso_date(row[0].trim()) or is_date(row[0], order)
 }

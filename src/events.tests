@@ -22,6 +22,25 @@ test "with no header, a quote after a comma is part of the label" {
   expect parse("2026-01-03,song,1,{label}").events[0].label == label
 }
 
+test "a label that starts with a quote is still CSV" {
+  expect parse(`2026-01-03,song,1, "Heroes", "Low"`).events[0].label == "Heroes,Low"
+  expect parse(`2026-01-03,song,1,"Heroes" (live)`) fails BadRow { line: 1, problem: :bad_quotes }
+}
+
+test "any other label ends with its line, even if it has opened a quote" {
+  opened = `2026-01-03,song,1,Bowie,"Heroes`
+  expect parse("{opened}\n2026-01-04,song,1,12\"").events.map(event => event.label)
+    == [`Bowie,"Heroes`, `12"`]
+  expect parse("{opened}\nlive\"") fails BadRow { line: 2, problem: :bad_date }
+}
+
+test "a label's quotes don't hide what's wrong with the first row's date" {
+  expect parse(`03/01/2026,song,1,She said "yes," twice`) fails BadRow {
+    line: 1,
+    problem: :no_date_order,
+  }
+}
+
 test "with no header, blank cells are part of a label only if something follows them" {
   (written, label) = each(
     ("Emma|", "Emma"),
