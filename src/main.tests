@@ -131,13 +131,27 @@ test "a first sheet of two months is finished when the second is over" with scen
     _ = run_command("- {spoon}", input: "2025-12-16,a,100\n")
     both_months = "2025-12-16,a,100\n2026-01-31 23:59,b,300\n"
     expect run_command("- {spoon}", input: both_months).stdout
-      == "posters/sheet-001.svg: December to January 2026, 2 events (redrawn)\n"
+      == "posters/sheet-001.svg: December 2025 to January 2026, 2 events (redrawn)\n"
 
     expect run_command("- {spoon}", input: "2026-02-01,c,900\n{both_months}").stdout == """
-      posters/sheet-001.svg: December to January 2026, 2 events (unchanged)
+      posters/sheet-001.svg: December 2025 to January 2026, 2 events (unchanged)
       posters/sheet-002.svg: February 2026, 1 event (new)
 
       """
+  })
+}
+
+const new_year_books =
+  "2025-12-20,novel,320,Emma\n2026-01-10,poetry,90,Ariel\n2026-02-10,comic,96,Maus\n"
+
+test "a first sheet over New Year gives both years" with scenarios {
+  with_tool(() => {
+    expect run_command("-", input: new_year_books).stdout == """
+      posters/sheet-001.svg: December 2025 to January 2026, 2 events (new)
+      posters/sheet-002.svg: February 2026, 1 event (new)
+
+      """
+    expect saved_sheet(0).contains(">December 2025 to January 2026</text>")
   })
 }
 

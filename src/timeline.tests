@@ -13,7 +13,7 @@ test "a log that starts late in a month has the next one on its first sheet" {
   timeline = Timeline { start: day("2025-12-16") }
   expect timeline.sheet_of(day("2026-01-31")) == 0
   expect timeline.sheet_of(day("2026-02-01")) == 1
-  expect timeline.period(0)?.title() == "December to January 2026"
+  expect timeline.period(0)?.title() == "December 2025 to January 2026"
 }
 
 test "the calendar ends with the year 9999" {
