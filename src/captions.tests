@@ -15,6 +15,39 @@ test "a sheet says which it is, and what a spoonful is" {
   expect not svg.contains(">29</text>")
 }
 
+type Year = Int where 0 <= it <= 9999
+
+// The first and last months that a heading names. A month with no year is in the one that follows.
+fn months_named(heading: Str) -> List<(Text, Int)> {
+  last_year = heading.cut_last(' ').1?.to_int() else panic("a heading ends with a year")
+  heading.split_text(" to ").map(part => {
+    (month, year) = part.cut(' ')
+    (Text(month), year?.to_int() else last_year)
+  })
+}
+
+test "a card names its sheet's months and years, whole and within its edges" (year: Year) {
+  sheet = sheets_of(log_of([]))[0]
+  start = time.Date { year, month: each(1..=12), day: each(15, 16) }
+  period = timeline.Timeline { start }.period(each(0, 1)) else return
+  title = each("", "Books I finished")
+  shapes = ruler.shapes_of(card(Sheet { ..sheet, period }, title).into_text())
+  heading = shapes.filter(shape => shape.tag == "text").last_items(2)[0]
+
+  var wanted = List<(Text, Int)>()
+  for date in [period.first, period.last] {
+    wanted.push_unique((Text(time.month_names[date.month - 1]), date.year))
+  }
+
+  expect months_named(heading.words) == wanted
+  expect heading.words.words().list().count(word => word == "{year}") <= 1
+
+  edges = shapes[1].bounds()
+  (left, right) = (heading.number("x"), heading.number("x") + heading.number("textLength"))
+  expect edges.left < heading.point(left, 55.0).x and heading.point(right, 55.0).x < edges.right
+  expect heading.number("font-size") >= 14.0
+}
+
 test "the key has a kind whose foam ran in from the sheet before" {
   log = log_of([]) + [Event { date: day("2026-01-31"), kind: "late", size: 100 }]
   svg = key(sheets_of(log, 2)[1]).into_text()

@@ -1075,6 +1075,23 @@ test "a sheet with room above the foam for all of its flags keeps every byte" wi
   })
 }
 
+// These are from when the heading had one year, and leave out that line of the card.
+test "a log that starts late in December keeps every byte but its first heading" with scenarios {
+  (options, printed) = each(
+    ("--print 1", "4977080a1a60c101"),
+    ("--print 1 --title Books", "57827abb9d880a15"),
+    ("--print 2", "b9b58b49c50a42c3"),
+  )
+  with_tool(() => {
+    var svg = run_command("- {options}", input: new_year_books).stdout
+    if svg.cut_text(">December ") is (before, some(after)) {
+      svg = before.cut_last('<').0 + (after.cut('>').1 else panic("the heading has an end tag"))
+    }
+
+    expect codec.hex(sha256.sha256(svg)[..8]) == printed
+  })
+}
+
 test "the README's books are saved, and are unchanged by a March book" with scenarios {
   with_tool(() => {
     write_file("books.csv", readme_books)
