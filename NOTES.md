@@ -40,6 +40,8 @@
   may change those after it. On the first sheet it may change the scale.
 - The first sheet begins on the first event's day. If that's after the 15th, the sheet takes in the
   next month too. Until the first sheet is finished, its scale may change from run to run.
+- A sheet of two months is named as "March to April 2026", or over New Year as "December 2025 to
+  January 2026", on its card and in its line of output.
 - A tongue starts above its date and runs to the right, by at most a sheet's width, so the foam is
   deepest a few days after the events that made it.
 - Rows may be in any order. Events in the same minute keep their order, since seconds and time zones

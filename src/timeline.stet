@@ -87,10 +87,8 @@ pub proof fn time_runs_right(
 }
 
 pub fn Period.title(self) -> Text {
-  month = "{time.month_names[@last.month - 1]} {@last.year}"
-  if @first.month == @last.month {
-    month
-  } else {
-    "{time.month_names[@first.month - 1]} to {month}"
-  }
+  opening = time.month_names[@first.month - 1]
+  closing = "{time.month_names[@last.month - 1]} {@last.year}"
+  if @first.year != @last.year { return "{opening} {@first.year} to {closing}" }
+  if @first.month == @last.month { closing } else { "{opening} to {closing}" }
 }
