@@ -88,6 +88,45 @@ test "a row is kept if it passes a test on each column that's tested, and is oth
   expect log.left_out == 5 - labels.size and log.ignored_columns == []
 }
 
+// A cell as it's written, and as it's compared.
+table Cell | written: Str | meant: Str {
+  blank    | " "          | ""
+  feed     | "Feed"       | "feed"
+  shouted  | " FEED "     | "feed"
+  nap      | "Nap"        | "nap"
+}
+
+// With no cell, it asks for any that isn't blank.
+data Only { is_on_left: Bool, cell: Cell? }
+
+test "any mix of tests keeps just the rows that pass one on each tested column" (only: List<Only>) {
+  var log = "date,left,right,label\n", wanted = List<Text>()
+  for left in Cell.all {
+    for right in Cell.all {
+      label = "{left.name} {right.name}"
+      log.add("2026-01-03,{left.written},{right.written},{label}\n")
+      is_wanted = [(true, left), (false, right)].all(((is_on_left, cell)) => {
+        asked = only.filter(test => test.is_on_left == is_on_left).map(test => test.cell)
+        asked.is_empty() or asked.any(one => if one is some(named) {
+          named.meant == cell.meant
+        } else {
+          cell != :blank
+        })
+      })
+
+      if is_wanted { wanted.push(label) }
+    }
+  }
+
+  written = only.map(test => {
+    column = if test.is_on_left { "left" } else { "right" }
+    if test.cell is some(cell) { "{column}={cell.written}" } else { Text(column) }
+  })
+
+  kept = read(log, Choices { only: written })
+  expect kept.events.map(event => event.label) == wanted and kept.left_out == 16 - wanted.size
+}
+
 test "a row that's left out needs no sound date or size, and isn't suspect" {
   log = "kind,date,size,label\nnap,,soundly\nnap,25/01/2026,10,432\nfeed,2026-01-03"
   expect read(log, Choices { only: ["kind=feed"] })

@@ -31,3 +31,15 @@ def naming(artists):
 
 
 assert seconds_to_list(151, naming(150), kept=150) < 5
+
+# However many tests there are, in whatever order, a row costs about what it does with one.
+usual = seconds_to_list(1001, ["Artist"], kept=1001)
+days = [f"Date=2026-01-{day:02}" for day in range(1000, 0, -1)]
+for only, kept in [
+    (naming(1000), 1000),
+    (naming(1) * 1000, 1),
+    (naming(1000) + ["Artist"], 1001),
+    ([test for pair in zip(days, naming(1000)) for test in pair], 1000),
+]:
+    seconds = seconds_to_list(1001, only, kept)
+    assert seconds < 4 * usual + 0.5, (seconds, usual, only[:2], only[-1])
