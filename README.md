@@ -143,6 +143,8 @@ It isn't proved that a sound log is accepted, or that the program finishes witho
 - That an export is read as its options say, gives the same sheets as its `--list`, and leaves
   finished sheets alone next month. Generated exports try each form of date, time and size, in both
   orders, and one of 300,000 rows is written and checked by Python.
+- That a thousand `--only` cells keep the right rows of 300,000, about as quickly as one does.
+- That a sheet's card names its own months and years, within its edges.
 - That the unit is within the spoonful's card, and that 2 to 15 events on a month's first day get
   toothpicks that can be told apart.
 - That the spoon suits the first sheet, the shape of the scallops, the scenery and the debris.

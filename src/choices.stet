@@ -24,7 +24,7 @@ pub fn Choices.columns_in(self, header: [Text]) -> Columns {
     size: named_or_usual(header, @size, "size"),
     label: named_or_usual(header, @label, "label"),
     count: header.size,
-    tests: @only.map(written => test_of(header, written)),
+    tests: tests_of(header, @only),
   }
 }
 
@@ -40,20 +40,29 @@ fn find(header: [Text], name: Str) -> Size? {
   header.find_where(heading => unicode.name_key(heading) == unicode.name_key(name))
 }
 
-// With no key, any cell passes that isn't blank.
-pub data CellTest { column: Size, key: Text? }
+// All that `--only` allows in one column. A row is looked up once, however many cells are named.
+pub data CellTest { keys: Set<Text> = Set(), allows_any_filled: Bool = false }
 
-fn test_of(header: [Text], written: Str) -> CellTest {
-  (name, wanted) = written.cut('=')
-  CellTest { column: needed(header, name), key: wanted.map(cell => unicode.name_key(cell)) }
+fn tests_of(header: [Text], only: [Text]) -> Map<Size, CellTest> {
+  var tests = Map<Size, CellTest>()
+  for written in only {
+    (name, wanted) = written.cut('=')
+    edit test = tests.get_or_insert(needed(header, name), CellTest {})
+    if wanted is some(cell) {
+      test.keys.add(unicode.name_key(cell))
+    } else {
+      test.allows_any_filled = true
+    }
+  }
+
+  tests
 }
 
-fn CellTest.passes(self, cells: [Text]) -> Bool {
-  cell = cell_at(cells, @column)
-  if @key is some(key) { unicode.name_key(cell) == key } else { not cell.is_blank() }
+fn CellTest.passes(self, cell: Str) -> Bool {
+  (@allows_any_filled and not cell.is_blank()) or @keys.has(unicode.name_key(cell))
 }
 
-// A row has to pass at least one test on each column that's tested.
-pub fn is_kept(cells: [Text], tests: [CellTest]) -> Bool {
-  tests.all(one => tests.any(other => other.column == one.column and other.passes(cells)))
+// A row has to pass the test of each column that has one.
+pub fn is_kept(cells: [Text], tests: Map<Size, CellTest>) -> Bool {
+  tests.all((column, test) => test.passes(cell_at(cells, column)))
 }

@@ -65,7 +65,7 @@ pub data Columns {
   size: Size?,
   label: Size?,
   count: Size,
-  tests: List<CellTest> = [],
+  tests: Map<Size, CellTest> = Map(),  // By column.
 }
 
 fn Columns.reads(self, at: Size) -> Bool {
