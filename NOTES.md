@@ -1,14 +1,7 @@
 # Notes
 
 ## Open questions about the spec
-- **Should a paper that's chosen for a kind that isn't in the log go to another kind?** The ticket
-  says to ignore that choice, but rule 2 outranks it. With `--colour poetry=red`, January's novels
-  would be red until the first poem was logged in April, and then turn yellow. So the paper is kept
-  back. That only shows if another kind would have taken it, and the warning is given either way.
-- **Without `--colour`, may the 371st kind share a colour?** It always has, with the 11th, since
-  there are 360 extra colours. The ticket asks both that no two kinds share one and that those sheets
-  keep their bytes. They keep their bytes, as they may be on a wall. With any `--colour`, kinds get
-  new colours once the 360 are used up.
+None.
 
 ## Rules that must always hold
 1. My sheets join exactly: the foam leaves one at the very heights at which it enters the next.
@@ -27,7 +20,7 @@
    one I'm told if any does.
 9. An export gives, byte for byte, the sheets that its `--list` gives with the same title, spoon,
    unit and colours.
-10. No two kinds share a colour, but for the second question above and the limit in README.md.
+10. No two kinds share a colour, but past the 370th with no `--colour`, or the two millionth with it.
 11. Choosing colours changes nothing but colours: every tongue and flag keeps its shape and place,
     and the key keeps its order.
 12. Smeared foam would fail the checks that always run.
@@ -35,7 +28,10 @@
 
 ## Other rules
 - A sheet is a calendar month. It counts as finished once its month is over.
-- A month that's far busier than the first gets taller paper, and never a new scale.
+- A month that's far busier than the first gets taller paper, and never a new scale. So may one
+  that's no busier, if its events are bunched on one day.
+- A gap of any length is drawn, so a mistyped year can redraw every sheet and add thousands.
+- `--sheets` leaves off any events after its last sheet, with no warning.
 - An event that's added late, with an old date, isn't a *later* event. It changes its own sheet and
   may change those after it. On the first sheet it may change the scale.
 - The first sheet begins on the first event's day. If that's after the 15th, the sheet takes in the
@@ -45,7 +41,7 @@
 - A tongue starts above its date and runs to the right, by at most a sheet's width, so the foam is
   deepest a few days after the events that made it.
 - Rows may be in any order. Events in the same minute keep their order, since seconds and time zones
-  are ignored.
+  are ignored. So swapping two such rows may redraw their sheet and those after it.
 - A month's name is three or more of its first letters in English, in any case. A date's numbers are
   parted by `/`, `.` or `-`, the same both times. A year has four digits, but one that comes last
   under `--date-order` may have two, which mean 2000 to 2099. Without that option such a date is
@@ -77,8 +73,9 @@
   Blank cells at the end of a row, quoted or not, are no part of it, but those with something after
   them are. So a label that ends with the separator needs quotes, as in `"Emma,"`.
 - With no header, a label that doesn't start with a quote is the rest of its line as typed, quotes
-  and all, so it never runs on to the next line. One that does, after any spaces, is CSV cells, which
-  are joined by the separator. In any label, a run of spaces becomes one, and none is kept at its ends.
+  and all, so it never runs on to the next line. One that starts with a quote, after any spaces, is
+  read as CSV cells, which are joined by the separator. In any label, a run of spaces becomes one,
+  and none is kept at either end.
 - A row is suspect if the log is separated by commas, its size is one to three digits, and its label
   is the next cell and starts with exactly three digits, followed by nothing, a comma or a point.
   Quotes, a header and spaces round a cell make no difference. It's read like any other row, and the
@@ -104,7 +101,9 @@
 - A `--colour` with a missing half or an unknown colour exits with 2 before the log is read, even
   with `--list`. So does a kind or a colour that's given twice, even in two choices that agree.
 - Each chosen kind that no event has gets a warning about the log. Rows that `--only` left out don't
-  count, and an invented log ends with the last sheet that's asked for.
+  count, and an invented log ends with the last sheet that's asked for. Its paper is kept back.
+- The key cuts a kind's name short past 24 letters, and counts the kinds that it has no room for.
+- Sheets that share a web page each need an `<img>`. Pasted in as `<svg>`, they spoil each other.
 - On a sheet of up to 400 events, flags also keep off the head teacher, the cat and the debris, but
   for the tips that README.md gives as a limit. No sheet is redrawn for those.
 - Events on one day get toothpicks that can be told apart, where there's room.

@@ -1,4 +1,6 @@
 # Reviews
+Nothing in these two reviews is still open. Both bugs are fixed, and so are the second review's
+questions 2 and 3. The owner has settled the other questions as the program stands.
 
 ## 6 January 2027, at 0dc633d
 One small bug, in reading labels. None was found in the foam, the joins or `--colour`.
