@@ -1143,3 +1143,95 @@ test "it names each invented sheet, and says which need taller paper" with scena
       """
   })
 }
+
+test "a header's columns are read in any order, and the rest are pointed out" with scenarios {
+  log = "Size;Mood;\" DATE \";label;size\n2.50;fine;2026-03-14 9:05 pm;Up, up;7\n;;2026-03-02\n"
+  stdout = """
+    date,kind,size,label
+    2026-03-02 00:00,event,1,
+    2026-03-14 21:05,event,2.5,"Up, up"
+
+    """
+  stderr = """
+    volcano: ignoring the column "mood", which isn't date, kind, size or label
+    volcano: ignoring the column "size", since an earlier one has that name
+
+    """
+  with_tool(() => {
+    expect run_command("- --list", input: log) == CommandResult { stdout, stderr }
+  })
+}
+
+test "a no-break space spoils a column's name, unless an option names any column" with scenarios {
+  with_tool(() => {
+    write_file("log.csv", "date,Kind\u{a0},size\n2026-01-03,novel,320\n")
+    expect run_command("log.csv --list") == CommandResult {
+      stdout: "date,kind,size,label\n2026-01-03 00:00,event,320,\n",
+      stderr: "volcano: ignoring the column \"kind\u{a0}\", which isn't date, kind, size or label\n",
+    }
+
+    expect run_command("log.csv --size size --list")
+      == CommandResult { stdout: "date,kind,size,label\n2026-01-03 00:00,novel,320,\n" }
+  })
+}
+
+test "an untidy log with tabs and no header is read row by row" with scenarios {
+  log = "\u{feff}\t\t\n2026-03-02T09:30:59+11:00\tdate\t0\tDate\r2026-03-01\r\n\n"
+    + "2026-03-02 9:30\tfilm\t1e3\t \"Up\nand away\"\tagain\t\t\"\"\n"
+    + "2026-03-02 09:29\t\"a\tb\"\t\t12\" mix\t\n"
+  stdout = """
+    date,kind,size,label
+    2026-03-01 00:00,event,1,
+    2026-03-02 09:29,a b,1,"12"" mix"
+    2026-03-02 09:30,date,0,Date
+    2026-03-02 09:30,film,1000,Up and away again
+
+    """
+  with_tool(() => {
+    expect run_command("- --list", input: log) == CommandResult { stdout }
+  })
+}
+
+test "a quote that's left open is refused, even if a later row closes it" with scenarios {
+  log = "2026-03-01,record,1,Help\n2026-03-02,record,1,\"Heroes\n2026-03-03,record,1,The 12\"\n"
+  with_tool(() => {
+    expect run_command("-", input: log) == refusal("line 2: a quoted cell isn't closed properly")
+  })
+}
+
+test "--sheets leaves later events off with no warning, and --out makes its folders"
+    with scenarios {
+  log = """
+    2026-03-16,novel,320,Emma
+    2026-04-30 23:59,comic,296,Maus
+    2026-06-01,poetry,90,Ariel
+    2026-07-01,novel,210,Persuasion
+
+    """
+  stdout = """
+    new/wall/sheet-001.svg: March to April 2026, 2 events (new)
+    new/wall/sheet-002.svg: May 2026, 0 events (new)
+    new/wall/sheet-003.svg: June 2026, 1 event (new)
+
+    """
+  with_tool(() => {
+    expect run_command("- --sheets 3 --out new/wall", input: log) == CommandResult { stdout }
+  })
+}
+
+test "an invented log replaces an earlier one, and points out a sheet that's left" with scenarios {
+  stdout = """
+    wall/sheet-001.svg: September 2026, 10 events (redrawn)
+    wall/sheet-002.svg: October 2026, 15 events (new)
+    wall/invented.csv: the log
+
+    """
+  with_tool(() => {
+    for name in ["invented.csv", "sheet-001.svg", "sheet-003.svg"] {
+      write_file("wall/{name}", "old\n")
+    }
+
+    expect run_command("--sheets 2 --out wall")
+      == CommandResult { stdout, stderr: leftover_warning("wall/sheet-003.svg") }
+  })
+}
