@@ -1,6 +1,7 @@
 // Picks out the columns and the rows of an export that the options ask for.
 import unicode
-import ./events { Columns, cell_at }
+import ./cells { cell_at }
+import ./reader { Columns }
 
 // A field that has no name here is in its usual column, if there is one. A time has none.
 pub data Choices {

@@ -1,7 +1,8 @@
-import ./events { BadRow, Event, EventLog, Format, Problem }
+import ./events { Event }
 import ./helpers { day }
+import ./reader { BadRow, EventLog, Format, Problem }
 
-fn read(log: Str, choices: Choices) -> EventLog { events.parse(log, Format { choices }) }
+fn read(log: Str, choices: Choices) -> EventLog { reader.parse(log, Format { choices }) }
 
 test "names match whatever their case or spaces, and the first of two alike is used" {
   log = "\u{feff}\nId,\" DATE read\u{a0}\",Länge,Date Read,länge\n7,2026/1/3,474,2026/2/2,9"

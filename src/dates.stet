@@ -2,7 +2,8 @@
 import scan { Scanner }
 import time
 import unicode
-import ./events { MinuteOfDay, digits, separators }
+import ./cells { separators }
+import ./events { MinuteOfDay }
 
 // Whether the day or the month comes first in 03/01/2026.
 pub type DateOrder = dmy | mdy
@@ -24,6 +25,7 @@ pub fn needs_order(cell: Str) -> Bool {
   day_or_month(first) is not none and eat_two_more_numbers(edit scanner) is not none
 }
 
+const digits = ascii_set("0123456789")
 const letters = ascii_set_where(byte => byte.is_letter())
 
 fn eat_date(edit scanner: Scanner, order: DateOrder?) -> time.Date? {

@@ -3,6 +3,7 @@ import ./events { Event }
 import ./helpers { Bunch, Crowd, Step, cup_goals, day, log_of, sheets_of }
 import ./invent
 import ./poster
+import ./reader
 import ./scenery
 
 fn planted(sheet: Sheet, obstacles: [Patch] = []) -> List<Flag> {
@@ -36,7 +37,7 @@ test "there's a flag for the first and last minutes of a month, whatever the siz
 
 test "flags don't overlap, even on a month of baby feeds" {
   text = invent.log(each(invent.Topic.all), each(1, 2), 2) else panic("two months")
-  for sheet in sheets_of(events.parse(text).events) {
+  for sheet in sheets_of(reader.parse(text).events) {
     flags = planted(sheet)
     for at, flag in flags {
       expect not flags[..at].any(other => other.cloth.overlaps(flag.cloth))
@@ -72,7 +73,7 @@ test "events on one day get toothpicks that can be told apart" {
 }
 
 test "beside a tower of goals, a flag with room stays upright, and the rest lean into the sky" {
-  sheet = sheets_of(events.parse(cup_goals()).events)[0]
+  sheet = sheets_of(reader.parse(cup_goals()).events)[0]
   obstacles = Debris.new(sheet, 0, []).patches()
   Planting { style, flags } = plant(sheet, 0, obstacles)
   expect style == :small and flags.any(flag => flag.hoist != flag.x)

@@ -1,11 +1,11 @@
-import ./events
+import ./reader
 
 fn invented(topic: Topic, seed: Int, months: Int) -> Text {
   log(topic, seed, months) else panic("that's not too many months")
 }
 
 test "an invented log can be read, and starts on its first day" (topic: Topic, seed: Int) {
-  expect events.parse(invented(topic, seed, 1)).events[0].date == first_day
+  expect reader.parse(invented(topic, seed, 1)).events[0].date == first_day
 }
 
 test "a longer log begins with the shorter one" (topic: Topic, seed: Int) {

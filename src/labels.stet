@@ -1,7 +1,7 @@
 // With no header, a label that doesn't start with a quote is the rest of its line, which needn't be
 // CSV. This finds those labels before the CSV reader does, so it has to end cells where that does.
 import csv { Separator }
-import ./events { after_quoted_cell }
+import ./cells { after_quoted_cell }
 
 const label_column = 3
 const byte_order_mark = "\u{feff}"

@@ -1,7 +1,8 @@
 // Writes events as a plain log, which reads back as the very same events.
 import ./events { Event }
+import ./reader
 
-pub fn lines(log: [Event]) -> List<Text> { [events.column_names.join(",")] + log.map(line_of) }
+pub fn lines(log: [Event]) -> List<Text> { [reader.column_names.join(",")] + log.map(line_of) }
 
 fn line_of(event: Event) -> Text {
   clock = "{(event.minute / 60).zero_pad(2)}:{(event.minute % 60).zero_pad(2)}"

@@ -1,7 +1,7 @@
 import time
 import ./events { EventSize, MinuteOfDay }
 
-fn listed(log: Str) -> List<Text> { lines(events.parse(log).events) }
+fn listed(log: Str) -> List<Text> { lines(reader.parse(log).events) }
 
 test "events are listed in the order that they're poured, with what's missing filled in" {
   expect listed("2026-01-04\n2026-01-03T09:30:59Z,nap,2.50,B\n2026-01-03 09:30,,1e3,A") == [
@@ -34,6 +34,6 @@ test "a list reads back as the same events, whatever their words" (rows: List<Ro
     log.add("{row.date}T{clock};{quoted(row.kind)};{size};{quoted(row.label)}\n")
   }
 
-  read = events.parse(log).events
-  expect read.size == rows.size and events.parse(lines(read).join("\n")).events == read
+  read = reader.parse(log).events
+  expect read.size == rows.size and reader.parse(lines(read).join("\n")).events == read
 }

@@ -5,12 +5,13 @@ import system
 import ./choices { Choices, MissingColumn }
 import ./craft { Paper }
 import ./dates { DateOrder }
-import ./events { BadRow, Event, Format }
+import ./events { Event }
 import ./flow { Eruption, Refusal, Sheet }
 import ./invent
 import ./listing
 import ./palette { BadChoice, Palette }
 import ./poster { Poster }
+import ./reader { BadRow, Format }
 import ./scale { Spoon }
 import ./sizes { DecimalMark }
 
@@ -91,9 +92,9 @@ fn warn(message: Str) { io.print_error("volcano: {message}") }
 
 fn read_log(log: cli.FileOrDash, format: Format, colors: Palette) -> List<Event> {
   bytes = io.reader_or_stdin(log.path()).read_all()
-  parsed = events.parse(bytes.utf8() else fail NotText {}, format)
+  parsed = reader.parse(bytes.utf8() else fail NotText {}, format)
   for name in parsed.ignored_columns {
-    reason = if events.column_names.has(name) {
+    reason = if reader.column_names.has(name) {
       "since an earlier one has that name"
     } else {
       "which isn't date, kind, size or label"
@@ -192,7 +193,7 @@ fn draw_invented(colors: Palette, options: Options) {
 
   text = invent.log(options.invent else :books, options.seed else 1, count)
     else fail Refusal.past_calendar
-  invented = events.parse(text).events
+  invented = reader.parse(text).events
   warn_of_absent_kinds(invented, colors)
   eruption = Eruption.new(invented, options.spoon, colors)
   if options.print is some(number) { return print_sheet(eruption, number, options) }

@@ -1,7 +1,7 @@
 // Decides which kind has which colour. Colours go by the numbers that `craft.color` takes.
 import unicode
+import ./cells { one_line }
 import ./craft { Paper }
-import ./events
 
 // A chosen paper is kept for its kind even if the log doesn't have that kind. Otherwise the kind's
 // first event would take the paper from another, and change sheets that are finished.
@@ -49,7 +49,7 @@ pub fn parse(choices: [Text]) -> Palette {
   var palette = Palette.new()
   for choice in choices {
     (left, right) = choice.cut_last('=')
-    (kind, name) = (events.one_line(unicode.trim(left)), unicode.trim(right else ""))
+    (kind, name) = (one_line(unicode.trim(left)), unicode.trim(right else ""))
     if kind.is_empty() or name.is_empty() { fail BadChoice.missing_half(choice) }
     paper = Paper.from_name(name.lower_ascii()) else fail BadChoice.unknown_color(name)
     if palette.chosen.has(kind) { fail BadChoice.repeated_kind(kind) }

@@ -4,6 +4,7 @@ import ./events { Event }
 import ./helpers {
   Bunch, Crowd, Diary, Label, Step, cup_goals, day, log_of, random_palette, reading_week, sheets_of,
 }
+import ./reader
 import ./ruler { Bounds, Point, Shape, shapes_of }
 
 // The pale outline of a tongue, then its coloured body, and then its dots.
@@ -218,7 +219,7 @@ fn expect_lettering_within_cloths(shapes: [Shape]) {
 
 test "a long title and a short one are both lettered within their flags" {
   expect_lettering_within_cloths(
-    shapes_of(draw(sheets_of(events.parse(reading_week).events)[0]).svg)
+    shapes_of(draw(sheets_of(reader.parse(reading_week).events)[0]).svg)
   )
 }
 
@@ -254,13 +255,13 @@ fn expect_flags_off_debris(sheet: Sheet, shapes: [Shape]) {
 }
 
 test "a busy week's flags keep off the chairs and rosettes that it carries" {
-  sheet = sheets_of(events.parse(reading_week).events)[0]
+  sheet = sheets_of(reader.parse(reading_week).events)[0]
   expect kept_clear(sheet).size == 7
   expect_flags_off_debris(sheet, shapes_of(draw(sheet).svg))
 }
 
 test "sixty goals on one day don't hide the head teacher" {
-  sheet = sheets_of(events.parse(cup_goals()).events)[0]
+  sheet = sheets_of(reader.parse(cup_goals()).events)[0]
   expect_flags_off_debris(sheet, shapes_of(draw(sheet).svg))
 }
 

@@ -45,3 +45,14 @@ fn parse_plain(cell: Str) -> EventSize? {
   // Other programs export sizes such as 0.30000000000000004, which have to be rounded.
   EventSize.of(try (Amount.read(cell) else Amount.from_float(number, :half_even)))
 }
+
+// Whether two cells could be one size with a thousands comma. `steps,10,432` can't be told from
+// `film,1,300`, so both are read as a size and a label.
+pub fn may_be_split(size: Str, next: Str) -> Bool {
+  group = next.first_bytes(3)
+  1 <= size.size <= 3
+    and is_digits(size)
+    and group.size == 3
+    and is_digits(group)
+    and next.get(3) is none | some(',' | '.')
+}

@@ -196,8 +196,8 @@ table Cell | written: Str {
 }
 
 test "cells are never taken for part of a date" (zone: Zone, first: Cell, others: List<Cell>) {
-  separators = [",", ";", "\t"]
-  (usual, stray) = (each(separators), each(separators))
+  marks = [",", ";", "\t"]
+  (usual, stray) = (each(marks), each(marks))
   cells = ([first] + others.first_items(2)).map(cell => cell.written).join(stray)
   text = "2026-03-01{usual}a\n2026-03-14 09:30{zone.written}{stray}{cells}"
   log = parse(text) catch BadRow(refused) {
