@@ -1,8 +1,10 @@
 // Writes events as a plain log, which reads back as the very same events.
+import ./columns { Field }
 import ./events { Event }
-import ./reader
 
-pub fn lines(log: [Event]) -> List<Text> { [reader.column_names.join(",")] + log.map(line_of) }
+pub fn lines(log: [Event]) -> List<Text> {
+  [Field.all.map(field => field.name).join(",")] + log.map(line_of)
+}
 
 fn line_of(event: Event) -> Text {
   clock = "{(event.minute / 60).zero_pad(2)}:{(event.minute % 60).zero_pad(2)}"

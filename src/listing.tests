@@ -1,5 +1,6 @@
 import time
 import ./events { EventSize, MinuteOfDay }
+import ./reader
 
 fn listed(log: Str) -> List<Text> { lines(reader.parse(log).events) }
 

@@ -2,7 +2,7 @@
 import cli
 import io
 import system
-import ./choices { Choices, MissingColumn }
+import ./columns { Choices, Field, MissingColumn }
 import ./craft { Paper }
 import ./dates { DateOrder }
 import ./events { Event }
@@ -94,7 +94,7 @@ fn read_log(log: cli.FileOrDash, format: Format, colors: Palette) -> List<Event>
   bytes = io.reader_or_stdin(log.path()).read_all()
   parsed = reader.parse(bytes.utf8() else fail NotText {}, format)
   for name in parsed.ignored_columns {
-    reason = if reader.column_names.has(name) {
+    reason = if Field.from_name(name) is not none {
       "since an earlier one has that name"
     } else {
       "which isn't date, kind, size or label"

@@ -3,7 +3,7 @@ import csv
 import time
 import unicode
 import ./cells { after_quoted_cell, cell_at, one_line, separators }
-import ./choices { CellTest, Choices }
+import ./columns { Choices, Columns, plain_name, usual_columns }
 import ./dates { DateOrder }
 import ./events { Event, EventSize, MinuteOfDay, is_in_order }
 import ./labels
@@ -38,24 +38,6 @@ pub table Problem | message: Str {
   too_many_cells  | "there are more cells than the header has"
 }
 
-// Where each field is in a row, and the tests that say whether the row is kept.
-pub data Columns {
-  date: Size,
-  time: Size? = none,
-  kind: Size?,
-  size: Size?,
-  label: Size?,
-  count: Size,
-  tests: Map<Size, CellTest> = Map(),  // By column.
-}
-
-fn Columns.reads(self, at: Size) -> Bool {
-  at == @date or at == @kind or at == @size or at == @label
-}
-
-const default_columns = Columns { date: 0, kind: 1, size: 2, label: 3, count: 4 }
-pub const column_names: List<Text> = ["date", "kind", "size", "label"]
-
 pub fn parse(written: Str, format: Format = Format {}) -> EventLog {
   claim if succeeds { is_in_order(result.events) }
 
@@ -84,28 +66,18 @@ pub fn parse(written: Str, format: Format = Format {}) -> EventLog {
       fail BadRow { line: reader.line, problem: :bad_quotes }
     }
 
-    if header is none and format.choices.names_a_column() {
-      header = format.choices.columns_in(reader.row)
-      continue
-    }
-
     if header is none and has_header {
-      names = names_in(reader.row)
-      header = columns_named(names)
-      if header is some(columns) {
-        for at, name in names {
-          if not columns.reads(at) { log.ignored_columns.push(name) }
-        }
-
-        continue
-      }
+      columns = format.choices.columns_in(reader.row)
+      log.ignored_columns = format.choices.ignored_in(reader.row, columns)
+      header = columns
+      continue
     }
 
     // Without a header the label comes last, so it takes in any cells that follow it.
     cells = if header is none { with_label_joined(reader.row, separator) } else { copy reader.row }
-    columns = header else default_columns
+    columns = header else usual_columns
     if cells.size > columns.count { fail BadRow { line: reader.line, problem: :too_many_cells } }
-    if not choices.is_kept(cells, columns.tests) {
+    if not columns.keeps(cells) {
       log.left_out += 1
       continue
     }
@@ -192,26 +164,14 @@ fn is_date(text: Str, order: DateOrder?) -> Bool {
 
 // A row that starts with a date is an event, even if its kind or label is the word "date".
 fn is_header(row: [Text], order: DateOrder?) -> Bool {
-  names_in(row).has("date") and not starts_with_date(row, order)
+  row.map(plain_name).has("date") and not starts_with_date(row, order)
 }
-
-fn names_in(row: [Text]) -> List<Text> { row.map(cell => cell.trim().lower_ascii()) }
 
 fn starts_with_date(row: [Text], order: DateOrder?) -> Bool {
   starts_with_iso_date(row[0].trim()) or is_date(row[0], order)
 }
 
 fn starts_with_iso_date(text: Str) -> Bool { time.Date.parse(text.first_bytes(10)) is not none }
-
-fn columns_named(names: [Text]) -> Columns? {
-  Columns {
-    date: try names.find("date"),
-    kind: names.find("kind"),
-    size: names.find("size"),
-    label: names.find("label"),
-    count: names.size,
-  }
-}
 
 // A spreadsheet pads every row to its longest, so blank cells at the end are no part of the label.
 fn with_label_joined(cells: [Text], separator: csv.Separator) -> List<Text> {
