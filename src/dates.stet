@@ -18,6 +18,13 @@ pub fn parse(cell: Str, order: DateOrder? = none) -> (time.Date, MinuteOfDay)? {
   (date, try parse_time(scanner.rest))
 }
 
+// The text may have spaces round it.
+pub fn is_date(text: Str, order: DateOrder?) -> Bool {
+  parse(unicode.trim(text), order) is not none
+}
+
+pub fn starts_with_iso_date(text: Str) -> Bool { time.Date.parse(text.first_bytes(10)) is not none }
+
 // Whether the cell begins with three numbers, of which the last would be the year.
 pub fn needs_order(cell: Str) -> Bool {
   var scanner = scan.new(cell)

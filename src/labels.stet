@@ -1,10 +1,9 @@
 // With no header, a label that doesn't start with a quote is the rest of its line, which needn't be
 // CSV. This finds those labels before the CSV reader does, so it has to end cells where that does.
 import csv { Separator }
-import ./cells { after_quoted_cell }
+import ./cells { byte_order_mark, cut_cell, from_opening_quote }
 
 const label_column = 3
-const byte_order_mark = "\u{feff}"
 
 // Makes each of those labels one quoted cell. Every line keeps its number.
 pub fn in_quotes(log: Str, separator: Separator) -> Text {
@@ -24,43 +23,6 @@ pub fn in_quotes(log: Str, separator: Separator) -> Text {
   }
 
   quoted
-}
-
-// The first row that isn't blank, to see whether it's a header. Until that's known, a misplaced
-// quote can't be refused, since it may be part of a label.
-pub fn first_row(log: Str, separator: Separator) -> List<Text> {
-  var rest = log.trim_prefix(byte_order_mark), row = List<Text>()
-  while not rest.is_empty() {
-    (cell, ending, later) = cut_cell(rest, separator)
-    row.push(
-      if from_opening_quote(cell, separator) is some(quoted) {
-        quoted[1..].trim().trim_suffix("\"")
-      } else {
-        cell
-      }
-    )
-    rest = later
-    if ending != "\n" { continue }
-    if row.any(read => not read.is_blank()) { break }
-    row.clear()
-  }
-
-  row
-}
-
-// The first cell as it's written, the separator or line break that ends it, and what follows.
-fn cut_cell(text: Str, separator: Separator) -> (Str, Str, Str) {
-  outside = after_quoted_cell(from_opening_quote(text, separator) else text)
-  at = outside.bytes.find_where(byte => byte == separator or byte == '\n')
-    else return (text, "", "")
-  end = text.size - outside.size + at
-  (text[..end], text[end..end + 1], text[end + 1..])
-}
-
-// Returns none if the first cell isn't quoted. Spaces and tabs may come before its quote.
-fn from_opening_quote(text: Str, separator: Separator) -> Str? {
-  at = try text.bytes.find_where(byte => byte == separator or byte is not ' ' | '\t')
-  if text[at] == '"' { text[at..] } else { none }
 }
 
 // This works from the end, since the label's own quotes needn't be in pairs.

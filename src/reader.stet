@@ -1,12 +1,13 @@
 // Reads a log, which is CSV with a row for each event: its date, kind, size and label.
 import csv
 import time
-import unicode
-import ./cells { after_quoted_cell, cell_at, one_line, separators }
-import ./columns { Choices, Columns, plain_name, usual_columns }
-import ./dates { DateOrder }
+import ./cells { cell_at, one_line }
+import ./columns { Choices, Columns, usual_columns }
+import ./dates { DateOrder, is_date }
 import ./events { Event, EventSize, MinuteOfDay, is_in_order }
+import ./header { starts_with_header }
 import ./labels
+import ./separator { has_unclear_comma, separator_of }
 import ./sizes { DecimalMark }
 
 // The events are in order of time, and those at the same time keep the order of their rows.
@@ -45,8 +46,7 @@ pub fn parse(written: Str, format: Format = Format {}) -> EventLog {
   text = with_plain_line_ends(written)
   lines = text.lines()
   separator = separator_of(lines, order)
-  has_header =
-    format.choices.names_a_column() or is_header(labels.first_row(text, separator), order)
+  has_header = starts_with_header(text, separator, format.choices, order)
   leniency = csv.Leniency { quotes: :allow_bare, trim_around_quotes: true }
   strict = csv.repair(
     if has_header { text } else { labels.in_quotes(text, separator) },
@@ -105,42 +105,6 @@ fn with_plain_line_ends(text: Str) -> Text {
   text.replace("\r\r\n", "\n").replace("\r\n", "\n").replace("\r", "\n")
 }
 
-// Only the first separator counts, so that rows added later can't change how earlier ones are read.
-fn separator_of(lines: [Str], order: DateOrder?) -> csv.Separator {
-  for line in lines {
-    if first_separator(line, order) is some(separator) { return separator }
-  }
-
-  ','
-}
-
-fn first_separator(line: Str, order: DateOrder?) -> csv.Separator? {
-  rest = after_quoted_cell(after_date(line.trim(), order))
-  match try rest.bytes.first_where(byte => separators.has(byte)) {
-    ';' => ';'
-    '\t' => '\t'
-    else => ','
-  }
-}
-
-const other_separators = ascii_set(";\t")
-
-// Skips a date that a semicolon or a tab ends, since it may have commas in it. But a comma after
-// 2026-01-03 has always ended the cell, and logs that are drawn mustn't change.
-fn after_date(line: Str, order: DateOrder?) -> Str {
-  end = line.find_in(other_separators) else return line
-  cell = unicode.trim(line[..end])
-  if not starts_with_iso_date(cell) and is_date(cell, order) { line[end..] } else { line }
-}
-
-// The comma in `3 Jan 2026, 9:30;a` can end the date or be part of it. With no header, a new first
-// row could change which, so such a row has to be read as it would be by itself.
-fn has_unclear_comma(line: Str, separator: csv.Separator, order: DateOrder?) -> Bool {
-  first_separator(line, order) is some(own)
-    and own != separator
-    and dates.parse(unicode.trim(line).cut(',').0, order) is not none
-}
-
 // A quote that's left open runs on to the next quote, which can make valid CSV. What tells it from
 // a label on several lines is that it has taken in a row's date.
 fn has_taken_a_row(cell: Str, separator: csv.Separator, order: DateOrder?) -> Bool {
@@ -157,21 +121,6 @@ fn has_date(parts: [Str], separator: csv.Separator, order: DateOrder?) -> Bool {
 
   false
 }
-
-fn is_date(text: Str, order: DateOrder?) -> Bool {
-  dates.parse(unicode.trim(text), order) is not none
-}
-
-// A row that starts with a date is an event, even if its kind or label is the word "date".
-fn is_header(row: [Text], order: DateOrder?) -> Bool {
-  row.map(plain_name).has("date") and not starts_with_date(row, order)
-}
-
-fn starts_with_date(row: [Text], order: DateOrder?) -> Bool {
-  starts_with_iso_date(row[0].trim()) or is_date(row[0], order)
-}
-
-fn starts_with_iso_date(text: Str) -> Bool { time.Date.parse(text.first_bytes(10)) is not none }
 
 // A spreadsheet pads every row to its longest, so blank cells at the end are no part of the label.
 fn with_label_joined(cells: [Text], separator: csv.Separator) -> List<Text> {
