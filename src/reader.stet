@@ -49,7 +49,7 @@ pub fn parse(written: Str, format: Format = Format {}) -> EventLog {
   has_header = starts_with_header(text, separator, format.choices, order)
   leniency = csv.Leniency { quotes: :allow_bare, trim_around_quotes: true }
   strict = csv.repair(
-    if has_header { text } else { labels.in_quotes(text, separator) },
+    if has_header { text } else { labels.quote_typed_labels(text, separator) },
     separator,
     leniency,
   )
@@ -74,7 +74,12 @@ pub fn parse(written: Str, format: Format = Format {}) -> EventLog {
     }
 
     // Without a header the label comes last, so it takes in any cells that follow it.
-    cells = if header is none { with_label_joined(reader.row, separator) } else { copy reader.row }
+    cells = if header is none {
+      labels.join_quoted_label(reader.row, separator)
+    } else {
+      copy reader.row
+    }
+
     columns = header else usual_columns
     if cells.size > columns.count { fail BadRow { line: reader.line, problem: :too_many_cells } }
     if not columns.keeps(cells) {
@@ -120,15 +125,6 @@ fn has_date(parts: [Str], separator: csv.Separator, order: DateOrder?) -> Bool {
   }
 
   false
-}
-
-// A spreadsheet pads every row to its longest, so blank cells at the end are no part of the label.
-fn with_label_joined(cells: [Text], separator: csv.Separator) -> List<Text> {
-  if cells.size <= 4 { return copy cells }
-  last = cells[3..].find_last_where(cell => not cell.is_blank()) else 0
-  var joined = copy cells[..3]
-  joined.push(cells[3..4 + last].join("{Char(separator)}"))
-  joined
 }
 
 fn parse_row(cells: [Text], columns: Columns, format: Format) -> Event {
