@@ -1,6 +1,7 @@
 import ./events { Event }
 import ./helpers { day }
-import ./reader { BadRow, EventLog, Format, Problem }
+import ./reader { EventLog, Format }
+import ./rows { BadRow, Problem }
 
 fn read(log: Str, choices: Choices) -> EventLog { reader.parse(log, Format { choices }) }
 

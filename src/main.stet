@@ -11,7 +11,8 @@ import ./invent
 import ./listing
 import ./palette { BadChoice, Palette }
 import ./poster { Poster }
-import ./reader { BadRow, Format }
+import ./reader { Format }
+import ./rows { BadRow }
 import ./scale { Spoon }
 import ./sizes { DecimalMark }
 

@@ -1,12 +1,13 @@
 // Reads a log, which is CSV with a row for each event: its date, kind, size and label.
-import csv
+import csv { Separator }
 import time
 import ./cells { cell_at, one_line }
 import ./columns { Choices, Columns, usual_columns }
-import ./dates { DateOrder, is_date }
+import ./dates { DateOrder }
 import ./events { Event, EventSize, MinuteOfDay, is_in_order }
 import ./header { starts_with_header }
 import ./labels
+import ./rows { Problem, Rows, as_strict_csv }
 import ./separator { has_unclear_comma, separator_of }
 import ./sizes { DecimalMark }
 
@@ -26,79 +27,15 @@ pub data Format {
   unit: Text = "",
 }
 
-pub data BadRow { line: Int, problem: Problem }
-
-pub table Problem | message: Str {
-  bad_quotes      | "a quoted cell isn't closed properly"
-  bad_date        | "expected a date such as 2026-03-14 or 2026-03-14 09:30"
-  no_date_order   | "say whether the day or the month comes first, with --date-order dmy or mdy"
-  unclear_comma   | "the comma may or may not end the date's cell, so put that cell in quotes"
-  bad_time        | "expected a time such as 9:30, 21:30 or 9:30 PM"
-  bad_size        | "expected a size from 0 to 9,000,000,000,000, such as 320 or 2.5"
-  bad_comma_size  | "expected a size from 0 to 9.000.000.000.000, such as 320 or 2,5"
-  too_many_cells  | "there are more cells than the header has"
-}
-
 pub fn parse(written: Str, format: Format = Format {}) -> EventLog {
   claim if succeeds { is_in_order(result.events) }
 
-  order = format.date_order
   text = with_plain_line_ends(written)
-  lines = text.lines()
-  separator = separator_of(lines, order)
-  has_header = starts_with_header(text, separator, format.choices, order)
-  leniency = csv.Leniency { quotes: :allow_bare, trim_around_quotes: true }
-  strict = csv.repair(
-    if has_header { text } else { labels.quote_typed_labels(text, separator) },
-    separator,
-    leniency,
-  )
-  var reader = csv.reader(strict, separator), log = EventLog { events: [] }
-  var header: Columns? = none
-  spec var rows = 0
-  while reader.next() catch _ { fail BadRow { line: reader.line, problem: :bad_quotes } } {
-    // No row goes missing: each is the header, is an event or is counted as left out.
-    invariant rows == log.events.size + log.left_out + if header is none { 0 } else { 1 }
-
-    if reader.row.all(cell => cell.is_blank()) { continue }
-    spec rows += 1
-    if reader.row.any(cell => has_taken_a_row(cell, separator, order)) {
-      fail BadRow { line: reader.line, problem: :bad_quotes }
-    }
-
-    if header is none and has_header {
-      columns = format.choices.columns_in(reader.row)
-      log.ignored_columns = format.choices.ignored_in(reader.row, columns)
-      header = columns
-      continue
-    }
-
-    // Without a header the label comes last, so it takes in any cells that follow it.
-    cells = if header is none {
-      labels.join_quoted_label(reader.row, separator)
-    } else {
-      copy reader.row
-    }
-
-    columns = header else usual_columns
-    if cells.size > columns.count { fail BadRow { line: reader.line, problem: :too_many_cells } }
-    if not columns.keeps(cells) {
-      log.left_out += 1
-      continue
-    }
-
-    event = parse_row(cells, columns, format) catch problem {
-      fail BadRow { line: reader.line, problem }
-    }
-
-    if header is none and has_unclear_comma(lines[reader.line - 1], separator, order) {
-      fail BadRow { line: reader.line, problem: :unclear_comma }
-    }
-
-    log.events.push(event)
-    if separator == ',' and may_have_split_size(cells, columns) {
-      log.suspect_lines.push(reader.line)
-    }
+  separator = separator_of(text.lines(), format.date_order)
+  var log = if starts_with_header(text, separator, format.choices, format.date_order) {
+    read_with_header(text, separator, format)
+  } else {
+    read_without_header(text, separator, format)
   }
 
   log.events.sort_by_int(event => event.date.day_number() * 1440 + event.minute)
@@ -110,21 +47,55 @@ fn with_plain_line_ends(text: Str) -> Text {
   text.replace("\r\r\n", "\n").replace("\r\n", "\n").replace("\r", "\n")
 }
 
-// A quote that's left open runs on to the next quote, which can make valid CSV. What tells it from
-// a label on several lines is that it has taken in a row's date.
-fn has_taken_a_row(cell: Str, separator: csv.Separator, order: DateOrder?) -> Bool {
-  cell.has('\n')
-    and cell.lines().any(line => has_date(line.split(separator).list(), separator, order))
-}
+fn read_with_header(text: Str, separator: Separator, format: Format) -> EventLog {
+  strict = as_strict_csv(text, separator)
+  var rows = Rows.new(strict, separator, format.date_order), log = EventLog { events: [] }
+  if not rows.next() { return log }
+  columns = format.choices.columns_in(rows.cells())
+  log.ignored_columns = format.choices.ignored_in(rows.cells(), columns)
 
-// Commas cut January 3, 2026 in two, so each part is also tried with the one before it.
-fn has_date(parts: [Str], separator: csv.Separator, order: DateOrder?) -> Bool {
-  for at, part in parts {
-    if is_date(part, order) { return true }
-    if separator == ',' and at > 0 and is_date("{parts[at - 1]},{part}", order) { return true }
+  while rows.next() {
+    // No row goes missing: each is the header, is an event or is counted as left out.
+    invariant rows.count == 1 + log.events.size + log.left_out
+
+    if rows.cells().size > columns.count { fail rows.refusal(:too_many_cells) }
+    if columns.keeps(rows.cells()) {
+      log.add_event(rows.cells(), columns, format, rows)
+    } else {
+      log.left_out += 1
+    }
   }
 
-  false
+  log
+}
+
+fn read_without_header(text: Str, separator: Separator, format: Format) -> EventLog {
+  lines = text.lines()
+  strict = as_strict_csv(labels.quote_typed_labels(text, separator), separator)
+  var rows = Rows.new(strict, separator, format.date_order), log = EventLog { events: [] }
+  while rows.next() {
+    invariant rows.count == log.events.size and log.left_out == 0  // No row goes missing.
+
+    log.add_event(labels.join_quoted_label(rows.cells(), separator), usual_columns, format, rows)
+    if has_unclear_comma(lines[rows.line() - 1], separator, format.date_order) {
+      fail rows.refusal(:unclear_comma)
+    }
+  }
+
+  log
+}
+
+// The cells are those of the row that `rows` is at.
+fn EventLog.add_event(edit self, cells: [Text], columns: Columns, format: Format, rows: Rows) {
+  claim if succeeds {
+    @events.size == old @events.size + 1 and @left_out == old @left_out
+  }
+
+  event = parse_row(cells, columns, format) catch problem { fail rows.refusal(problem) }
+  @events.push(event)
+  if rows.separator == ',' and may_have_split_size(cells, columns) {
+    @suspect_lines.push(rows.line())
+  }
 }
 
 fn parse_row(cells: [Text], columns: Columns, format: Format) -> Event {

@@ -1,5 +1,6 @@
 import tasks
 import ./helpers { day }
+import ./rows { BadRow }
 
 test "a row is a date, a kind, a size and a label" {
   expect parse("2026-03-14 09:30, novel, 320, Emma\n").events
