@@ -2,12 +2,12 @@
 import cli
 import io
 import system
-import ./columns { Field, MissingColumn }
-import ./craft { Paper }
+import ./columns { MissingColumn }
 import ./events { Event }
 import ./flow { Eruption, Refusal, Sheet }
 import ./invent
 import ./listing
+import ./messages
 import ./options { Count, Options }
 import ./palette { BadChoice, Palette }
 import ./poster { Poster }
@@ -19,46 +19,18 @@ fn warn(message: Str) { io.print_error("volcano: {message}") }
 fn read_log(log: cli.FileOrDash, format: Format, colors: Palette) -> List<Event> {
   bytes = io.reader_or_stdin(log.path()).read_all()
   parsed = reader.parse(bytes.utf8() else fail NotText {}, format)
-  for name in parsed.ignored_columns {
-    reason = if Field.from_name(name) is not none {
-      "since an earlier one has that name"
-    } else {
-      "which isn't date, kind, size or label"
-    }
-
-    warn("ignoring the column \"{name}\", {reason}")
+  for warning in messages.warnings_about(parsed) + messages.absent_kinds(parsed.events, colors) {
+    warn(warning)
   }
 
-  if parsed.left_out > 0 {
-    warn("left out {parsed.left_out.with_noun("row")}, as --only asks")
-  }
-
-  if parsed.suspect_lines.first() is some(line) {
-    rows = parsed.suspect_lines.size.with_noun("such row")
-    advice = "Write sizes without commas, as in 25000"
-    warn("line {line}: a thousands comma may have split the size ({rows}). {advice}")
-  }
-
-  warn_of_absent_kinds(parsed.events, colors)
   parsed.events
 }
 
 type NotText {}
 
-fn warn_of_absent_kinds(log: [Event], colors: Palette) {
-  for kind, paper in colors.chosen {
-    if not log.any(event => event.kind == kind) {
-      warn("no event has the kind \"{kind}\", so no foam is {paper.name}")
-    }
-  }
-}
-
 fn draw_sheet(sheet: Sheet, options: Options) -> Text {
   Poster { svg, has_covered_flag } = poster.draw(sheet, options.title, options.unit)
-  if has_covered_flag {
-    warn("sheet {sheet.index + 1} has so many events that some flags cover each other")
-  }
-
+  if has_covered_flag { warn(messages.covered_flags(sheet)) }
   svg
 }
 
@@ -79,9 +51,7 @@ fn save_sheets(eruption: Eruption, count: Size, folder: Path, options: Options) 
   })
 
   next: Path = "{folder}/{file_name(count)}"
-  if io.exists(next) {
-    warn("{next} and any sheets after it are left from an earlier run")
-  }
+  if io.exists(next) { warn(messages.leftover_sheets(next)) }
 }
 
 fn file_name(sheet_index: Size) -> Text { "sheet-{(sheet_index + 1).zero_pad(3)}.svg" }
@@ -120,7 +90,7 @@ fn draw_invented(colors: Palette, options: Options) {
   text = invent.log(options.invent else :books, options.seed else 1, count)
     else fail Refusal.past_calendar
   invented = reader.parse(text).events
-  warn_of_absent_kinds(invented, colors)
+  for warning in messages.absent_kinds(invented, colors) { warn(warning) }
   eruption = Eruption.new(invented, options.spoon, colors)
   if options.print is some(number) { return print_sheet(eruption, number, options) }
 
@@ -149,42 +119,6 @@ fn run(options: Options) {
   if options.list { list_log(log, colors, options) } else { draw_log(log, colors, options) }
 }
 
-fn explain(refusal: Refusal) -> Text {
-  match refusal {
-    :no_events => "the log has no events"
-    :too_large(event) => "the event on {event.date} is too large to draw, so give a larger --spoon"
-    :past_calendar => "there are no sheets after the year 9999"
-  }
-}
-
-fn explain_row(row: BadRow, unit: Str) -> Text {
-  message = "line {row.line}: {row.problem.message}"
-  is_about_size = row.problem is :bad_size | :bad_comma_size
-  if is_about_size and not unit.is_blank() { "{message}, in no unit but {unit}" } else { message }
-}
-
-fn explain_missing(missing: MissingColumn) -> Text {
-  names = missing.header.map(name => "\"{name.trim()}\"").join(", ")
-  "there's no column \"{missing.name}\" in the header, which has {names}"
-}
-
-fn explain_real_sheets(found: RealSheets) -> Text {
-  advice = "Give a log, or - for standard input, or another folder with --out"
-  "{found.folder} has sheets but no invented.csv, so no log is invented there. {advice}"
-}
-
-fn explain_choice(bad: BadChoice) -> Text {
-  match bad {
-    :missing_half(choice) => "--colour takes KIND=COLOUR, and not \"{choice}\""
-    :unknown_color(name) => {
-      names = Paper.all.map(paper => paper.name).join(", ")
-      "there's no colour \"{name}\". Choose from {names}"
-    }
-    :repeated_kind(kind) => "--colour names the kind \"{kind}\" twice"
-    :repeated_color(paper) => "--colour gives {paper.name} to two kinds"
-  }
-}
-
 fn report(exit_code: u8, message: Str) -> u8 {
   io.report(exit_code, "volcano: {system.unquoted_line(message)}")
 }
@@ -205,12 +139,12 @@ fn run_command_line() -> u8 {
   options = cli.read<Options>("volcano", prints_help: false) catch e { return cli.report(e) }
   run(options) catch failure {
     return match failure {
-      NotText(_) => report(1, "the log isn't UTF-8 text")
-      BadRow(row) => report(1, explain_row(row, options.unit))
-      MissingColumn(missing) => report(2, explain_missing(missing))
-      BadChoice(bad) => report(2, explain_choice(bad))
-      RealSheets(found) => report(2, explain_real_sheets(found))
-      Refusal(refusal) => report(1, explain(refusal))
+      NotText(_) => report(1, messages.not_text)
+      BadRow(row) => report(1, messages.bad_row(row, options.unit))
+      MissingColumn(missing) => report(2, messages.missing_column(missing))
+      BadChoice(bad) => report(2, messages.bad_choice(bad))
+      RealSheets(found) => report(2, messages.real_sheets(found.folder))
+      Refusal(refusal) => report(1, messages.refusal(refusal))
       io.Error(error) => report(2, "{error}")
     }
   }

@@ -4,6 +4,7 @@ import random
 import sha256
 import tasks
 import server/scenarios { CommandResult, read_file, run_command, write_file }
+import ./craft { Paper }
 import ./exports { Export, Row, Separator }
 import ./helpers { Diary, Step, coffees, cup_goals, reading_week }
 import ./ruler
