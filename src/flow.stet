@@ -174,13 +174,18 @@ pub fn Eruption.sheet_count(self) -> Size {
   @timeline.sheet_of(last.date) + 1
 }
 
+// Whether this many sheets would go on after the year 9999.
+pub fn Eruption.runs_past_calendar(self, count: Size) -> Bool {
+  count > 0 and @timeline.period(count - 1) is none
+}
+
 pub fn Eruption.each_sheet<E>(self, count: Size, handle: fn(Sheet) fails E) {
   // It hands over the sheets that promises.stet is about, in order, and leaves none out.
   claim before hand_over(sheet, _) { @sheet(hand_over.calls.size) == some(sheet) }
   claim if succeeds { hand_over.calls.size == count }
   claim succeeds or hand_over failed _ or @timeline.period(max(count - 1, 0)) is none
 
-  if count > 0 and @timeline.period(count - 1) is none { fail Refusal.past_calendar }
+  if @runs_past_calendar(count) { fail Refusal.past_calendar }
 
   var flow = Flow.new(@palette)
   for index in 0..count {

@@ -419,6 +419,9 @@ test "a log that can't be drawn saves nothing" with scenarios {
     write_file("latin1.csv", [u8(0xe9)])
     expect run_command("latin1.csv") == refusal("the log isn't UTF-8 text")
     expect read_file("posters/sheet-001.svg") is none
+
+    // Not even an empty folder is left.
+    expect run_command("posters") == refusal("\"posters\": no such file or folder", 2)
   })
 }
 

@@ -79,3 +79,6 @@ pub fn Options.format(self) -> Format {
 
   Format { choices: chosen, date_order: @date_order, decimal: @decimal, unit: @unit }
 }
+
+// An invented log ends with the last sheet that's asked for.
+pub fn Options.invented_months(self) -> Count { @print else @sheets else 6 }
