@@ -9,6 +9,7 @@ import ./foam
 import ./froth
 import ./lettering
 import ./paper
+import ./planting
 import ./scenery
 
 // The room that's kept above the foam for the heading and the flags.
@@ -28,39 +29,33 @@ pub fn extra_height(surface: [Int]) -> Size {
 
 pub data Poster { svg: Text, has_covered_flag: Bool }
 
-// Also says whether any flag covers another.
-fn layers(sheet: Sheet, top: Int, title: Str, unit: Str) -> (List<Html>, Bool) {
-  fixtures = scenery.keep_clear(sheet.index)
-  debris = Debris.new(sheet, top, fixtures)
-  labels = flags.draw(sheet, top, fixtures + debris.patches())
-  pictures: List<Html> = [
-    scenery.draw(sheet.index, top),
-    debris.behind_foam(),
-    froth.draw(sheet),
-    debris.before_foam(),
-    labels.picture,
-    captions.draw(sheet, top, title, unit),
-  ]
-
-  (pictures, labels.has_covered_flag)
-}
-
 // This mustn't read the clock or anything else, or a finished sheet could change.
 pub fn draw(sheet: Sheet, title: Str = "", unit: Str = "") -> Poster uses nothing {
   top = -extra_height(sheet.surface)
   height = paper.height - top
-  (pictures, has_covered_flag) = layers(sheet, top, title, unit)
+  fixtures = scenery.keep_clear(sheet.index)
+  debris = Debris.new(sheet, top, fixtures)
+  planted = planting.plant(sheet, top, fixtures + debris.patches())
+  layers: List<Html> = [
+    scenery.draw(sheet.index, top),
+    debris.behind_foam(),
+    froth.draw(sheet),
+    debris.before_foam(),
+    flags.draw(sheet, planted),
+    captions.draw(sheet, top, title, unit),
+  ]
+
   page: Html = """
     <svg xmlns="http://www.w3.org/2000/svg" width="{millimetres(paper.width)}mm" height="{millimetres(height)}mm" viewBox="0 {top} {paper.width} {height}">
     <defs>{craft.definitions}{craft.backing(top, height)}
     <clipPath id="sheet"><rect y="{top}" width="{paper.width}" height="{height}"/></clipPath></defs>
     <g clip-path="url(#sheet)" font-family="{lettering.fonts}" font-weight="bold">
-    {pictures}
+    {layers}
     <rect y="{top}" width="{paper.width}" height="{height}" fill="url(#grain)" pointer-events="none"/>
     </g></svg>
 
     """
-  Poster { svg: page.xml(), has_covered_flag }
+  Poster { svg: page.xml(), has_covered_flag: planted.has_covered_flag() }
 }
 
 fn millimetres(units: Int) -> Int { units * 3 / 10 }

@@ -48,7 +48,7 @@ test "flags don't overlap, even on a month of baby feeds" {
 test "on a sheet that's too full, every event still has its flag" {
   sheet = sheets_of(List.filled(401, Event { date: day("2026-01-01"), label: "a long label" }))[0]
   expect_well_planted(sheet)
-  expect draw(sheet, -poster.extra_height(sheet.surface), []).picture.text().count("<title>") == 401
+  expect poster.draw(sheet).svg.count("<title>") == 401
 }
 
 test "a label is written as text, and a blank one is the kind" {
