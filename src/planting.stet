@@ -23,6 +23,10 @@ pub fn Planting.has_covered_flag(self) -> Bool {
 
 const longest_lift = 520
 
+// Each scattered flag is lifted this much more than the one before, wrapping at `longest_lift`. The
+// two have no common factor, so every lift is used before any comes round again.
+const scatter_step = 37
+
 // Ordinary paper has 1,020 berths for the widest specks, and the obstacles take fewer than 500. So
 // there's always room for this many flags.
 const most_kept_apart = 400
@@ -46,12 +50,21 @@ pub fn plant(sheet: Sheet, top: Int, obstacles: [Patch]) -> Planting {
 
   ceiling = top + paper.heading_height
   if sheet.poured.size > most_kept_apart { return plant_overfull(sheet, ceiling, obstacles) }
-  for style in Style.all.filter(style => style.suits(sheet)) {
+  all_upright = in_largest_style(sheet, style => {
     flags = upright_flags(sheet, style, ceiling, obstacles).filter_map(flag => flag)
-    if flags.size == sheet.poured.size { return Planting { style, flags } }
+    if flags.size == sheet.poured.size { flags } else { none }
+  })
+
+  all_upright else plant_leaning(sheet, ceiling, obstacles.map(with_overhang))
+}
+
+// `place` returns every flag in a style, or none if they don't all find room.
+fn in_largest_style(sheet: Sheet, place: fn(Style) -> List<Flag>?) -> Planting? {
+  for style in Style.all.filter(style => style.suits(sheet)) {
+    if place(style) is some(flags) { return Planting { style, flags } }
   }
 
-  plant_leaning(sheet, ceiling, obstacles.map(with_overhang))
+  none
 }
 
 // A flag that has no room is scattered over the others.
@@ -69,7 +82,7 @@ fn plant_overfull(sheet: Sheet, ceiling: Int, obstacles: [Patch]) -> Planting {
 fn scattered(piece: Piece, surface: [Int], ceiling: Int) -> Flag {
   choices = lowest_flags(piece, surface, :speck)
   flag = choices[piece.number % choices.size]
-  flag.lifted(min(piece.number * 37 % longest_lift, flag.cloth.top - ceiling))
+  flag.lifted(min(piece.number * scatter_step % longest_lift, flag.cloth.top - ceiling))
 }
 
 // Tilted debris can stick out of its patch. A flag that leans or flies in front of the foam can
@@ -79,12 +92,12 @@ fn with_overhang(patch: Patch) -> Patch { Patch { ..patch.grown(9), bottom: patc
 fn plant_leaning(sheet: Sheet, ceiling: Int, obstacles: [Patch]) -> Planting {
   claim result.flags.size == sheet.poured.size
 
-  for style in Style.all.filter(style => style.suits(sheet)) {
+  some_upright = in_largest_style(sheet, style => {
     upright = upright_flags(sheet, style, ceiling, obstacles)
-    if with_rest_berthed(upright, sheet, style, ceiling, obstacles) is some(flags) {
-      return Planting { style, flags }
-    }
-  }
+    with_rest_berthed(upright, sheet, style, ceiling, obstacles)
+  })
+
+  if some_upright is some(planted) { return planted }
 
   // An upright flag can spoil several berths, so the last resort has none.
   no_upright = List.filled<Flag?>(sheet.poured.size, none)
