@@ -101,7 +101,7 @@ fn tape(period: Period) -> Html {
 
   left = period.left - 12
   """
-    <path d="M{left + 2} {tape_top + 3}H{paper.width}v26H{left + 2}z" fill="#331f38" opacity=".25"/>
+    <path d="M{left + 2} {tape_top + 3}H{paper.width}v26H{left + 2}z" fill="{craft.shade}" opacity=".25"/>
     <path d="M{left} {tape_top}H{paper.width}v26H{left}z" fill="#ffd95a"/>
     <path d="{ticks}" stroke="{craft.ink}" stroke-width="1.3"/><g font-size="12" fill="{craft.ink}">{numbers}</g>
 

@@ -4,6 +4,7 @@ import ./paper
 
 pub const ink = "#33283f"
 pub const cream = "#fffaea"
+pub const shade = "#331f38"  // For shadows, which each have their own opacity.
 
 // A kind's paper, and the paler one that its froth is cut from.
 pub data Color { main: Text, pale: Text }
@@ -21,9 +22,9 @@ pub table Paper | main: Str | pale: Str {
   navy          | "#34457f" | "#b7c1ea"
 }
 
-// The ten papers, and then a colour for each degree of hue.
-pub const hue_count = 360
-pub const papers_and_hues = Paper.all.size + hue_count
+// Colours are numbered from 0: the ten papers, then one for each degree of hue, and then mid-tones.
+const hue_count = 360
+const papers_and_hues = Paper.all.size + hue_count
 
 // When the papers run out, hues go round by the golden angle, which keeps neighbours apart.
 pub fn color(number: Size) -> Color {
@@ -31,6 +32,14 @@ pub fn color(number: Size) -> Color {
   if number >= papers_and_hues { return mid_tone(number - papers_and_hues) }
   hue = number * 137 % hue_count
   Color { main: "hsl({hue},{45 + number % 3 * 12}%,47%)", pale: "hsl({hue},70%,86%)" }
+}
+
+// The number that a colour had before there were mid-tones, when the hues just went round again.
+pub fn without_mid_tones(number: Size) -> Size {
+  claim result <= number
+
+  if number < papers_and_hues { return number }
+  Paper.all.size + (number - Paper.all.size) % hue_count
 }
 
 // An odd stride visits all two million colours whose channels are from 86 to 213. Every paper and

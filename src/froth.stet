@@ -12,8 +12,6 @@ import ./scallops
 // The plain foam is drawn this far past each edge, so that its shadow crosses the join.
 const overhang = 12
 
-const shade = "#331f38"
-
 // The underside of the first sheet's spill, from the floor, up the table's edge, to the crater.
 const spill_underside = "H37200q-2200 0-1400 2000q2000 1500 1200 4500q-800 4000-1200 8500"
   + "q-600-2500-1200 300q-400-5000-1200-4200q-600 600-600 4400q-800-2200-1600 400"
@@ -38,7 +36,7 @@ fn plain_foam(sheet_index: Size) -> Html {
     "{edge(-overhang, levels)}V0H{across(-overhang)}z"
   }
 
-  shadow: Html = "<use href='#plain' x='180' y='-250' fill='{shade}' opacity='.3'/>"
+  shadow: Html = "<use href='#plain' x='180' y='-250' fill='{craft.shade}' opacity='.3'/>"
   "{shadow}<g fill='{craft.cream}'><path id='plain' d='{outline}'/></g>\n"
 }
 
@@ -60,7 +58,7 @@ fn draw_tongue(piece: Piece) -> Html {
 fn shadow_of(piece: Piece) -> Html {
   drop = min(piece.tongue.thickness.sum() / piece.tongue.thickness.size / 4, 350)
   x = (drop * 7 + 50) / 100 * 10  // This is 0.7 of the drop, to the nearest tenth of a unit.
-  "<use href='#tongue-{piece.number}' x='{x}' y='{-drop}' fill='{shade}' opacity='.3'/>"
+  "<use href='#tongue-{piece.number}' x='{x}' y='{-drop}' fill='{craft.shade}' opacity='.3'/>"
 }
 
 // The outline of the part of a tongue that's within `reach` of its base.

@@ -74,8 +74,7 @@ pub fn Palette.assign(edit self, kind: Str) -> Size {
   @next = free + 1
 
   // With nothing chosen the hues go round again, as they do on sheets that are already printed.
-  repeats = @chosen.is_empty() and free >= craft.papers_and_hues
-  given = if repeats { Paper.all.size + (free - Paper.all.size) % craft.hue_count } else { free }
+  given = if @chosen.is_empty() { craft.without_mid_tones(free) } else { free }
   @others[kind] = given
   given
 }

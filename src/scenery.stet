@@ -92,7 +92,7 @@ fn ground(place: Place, right: Int) -> Html {
   slant = if place.is_indoors { 0 } else { 90 }
   """
     <path d="M0 {skirting}H{right}L{right + slant} {paper.height}H0z" fill="{place.ground}"/>
-    <path d="M0 816H{right}M0 842H{right}M0 874H{right}M0 918H{right}M0 966H{right}" stroke="#331f38" stroke-width="2" opacity=".12"/>
+    <path d="M0 816H{right}M0 842H{right}M0 874H{right}M0 918H{right}M0 966H{right}" stroke="{craft.shade}" stroke-width="2" opacity=".12"/>
 
     """
 }
