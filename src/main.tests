@@ -9,10 +9,11 @@ import ./exports { Export, Row, Separator }
 import ./helpers { Diary, Step, coffees, cup_goals, reading_week }
 import ./ruler
 
-const books = "2026-01-03,novel,320,Emma\n2026-01-28,comic,90,Maus\n2026-02-10,novel,200,Kim\n"
-
-const readme_books =
+// This is the log in README.md.
+const books =
   "2026-01-03,novel,320,Emma\n2026-01-28 21:30,comic,296,Maus\n2026-02-10,poetry,90,Ariel\n"
+
+const march_book = "2026-03-01,novel,210,Persuasion\n"
 
 fn with_tool(scene: fn()) {
   scenarios.run(main, autostart: false, files: [("books.csv", books)], scene)
@@ -23,22 +24,31 @@ fn refusal(message: Str, exit_code: u8 = 1) -> CommandResult {
 }
 
 test "a later run leaves finished sheets alone, and says what to print" with scenarios {
+  title = each("", "--title 'Books I finished'")
   with_tool(() => {
-    expect run_command("books.csv").stdout == """
+    expect run_command("books.csv {title}").stdout == """
       posters/sheet-001.svg: January 2026, 2 events (new)
       posters/sheet-002.svg: February 2026, 1 event (new)
 
       """
-    january = read_file("posters/sheet-001.svg")
+    january = saved_sheet(0)
 
-    write_file("books.csv", books + "2026-02-20,poems,60\n2026-03-01,atlas,50000\n")
-    expect run_command("books.csv").stdout == """
+    expect run_command("- {title}", input: books + march_book).stdout == """
       posters/sheet-001.svg: January 2026, 2 events (unchanged)
-      posters/sheet-002.svg: February 2026, 2 events (redrawn)
-      posters/sheet-003.svg: March 2026, 1 event, on taller paper (new)
+      posters/sheet-002.svg: February 2026, 1 event (unchanged)
+      posters/sheet-003.svg: March 2026, 1 event (new)
 
       """
-    expect read_file("posters/sheet-001.svg") == january
+
+    write_file("books.csv", books + march_book + "2026-03-20,poems,60\n2026-04-01,atlas,50000\n")
+    expect run_command("books.csv {title}").stdout == """
+      posters/sheet-001.svg: January 2026, 2 events (unchanged)
+      posters/sheet-002.svg: February 2026, 1 event (unchanged)
+      posters/sheet-003.svg: March 2026, 2 events (redrawn)
+      posters/sheet-004.svg: April 2026, 1 event, on taller paper (new)
+
+      """
+    expect saved_sheet(0) == january
   })
 }
 
@@ -99,26 +109,18 @@ test "later rows leave the saved sheets alone, however the log is kept" (
   with_tool(() => expect_finished_sheets_kept(diary, later.first_items(3), layout, has_note))
 }
 
-const unpadded_books =
-  "2026-01-03,novel,320,Emma\n2026-01-05,comic,90\n2026-02-10,poetry,90,Ariel\n"
-
-const padded_books: Str = """
-  2026-01-03,novel,320,Emma,
-  2026-01-05,comic,90,,
-  2026-02-10,poetry,90,Ariel,
-  2026-03-01,novel,210,Persuasion,lent to Sam
-
-  """
-
 test "a note in March, which pads the other rows, leaves finished sheets alone" with scenarios {
+  unpadded = books + "2026-01-05,comic,90\n"
+  padded = books.replace("\n", ",\n")
+    + "2026-01-05,comic,90,,\n2026-03-01,novel,210,Persuasion,lent to Sam\n"
   with_tool(() => {
-    expect run_command("- --out shelf", input: unpadded_books).stdout == """
-      shelf/sheet-001.svg: January 2026, 2 events (new)
+    expect run_command("- --out shelf", input: unpadded).stdout == """
+      shelf/sheet-001.svg: January 2026, 3 events (new)
       shelf/sheet-002.svg: February 2026, 1 event (new)
 
       """
-    expect run_command("- --out shelf", input: padded_books).stdout == """
-      shelf/sheet-001.svg: January 2026, 2 events (unchanged)
+    expect run_command("- --out shelf", input: padded).stdout == """
+      shelf/sheet-001.svg: January 2026, 3 events (unchanged)
       shelf/sheet-002.svg: February 2026, 1 event (unchanged)
       shelf/sheet-003.svg: March 2026, 1 event (new)
 
@@ -435,8 +437,8 @@ test "--list prints the events, and saves nothing" with scenarios {
     stdout = """
       date,kind,size,label
       2026-01-03 00:00,novel,320,Emma
-      2026-01-28 00:00,comic,90,Maus
-      2026-02-10 00:00,novel,200,Kim
+      2026-01-28 21:30,comic,296,Maus
+      2026-02-10 00:00,poetry,90,Ariel
 
       """
     expect run_command("books.csv --list --title Books --spoon 2") == CommandResult { stdout }
@@ -777,11 +779,11 @@ fn forgotten_log_refusal(folder: Str) -> CommandResult {
 
 test "forgetting the log doesn't replace my sheets with invented ones" with scenarios {
   with_tool(() => {
-    _ = run_command("- --out shelf", input: padded_books)
+    _ = run_command("- --out shelf", input: books + march_book)
     forgetful = "--out shelf {each("", "--invent goals", "--sheets 1", "--colour atlas=red")}"
-    expect run_command(forgetful, input: unpadded_books) == forgotten_log_refusal("shelf")
+    expect run_command(forgetful, input: books) == forgotten_log_refusal("shelf")
     expect read_file("shelf/invented.csv") is none and read_file("shelf/sheet-004.svg") is none
-    expect run_command("- --out shelf", input: padded_books).stdout.count("(unchanged)") == 3
+    expect run_command("- --out shelf", input: books + march_book).stdout.count("(unchanged)") == 3
   })
 }
 
@@ -828,8 +830,8 @@ test "two invented runs at once don't take each other's sheets for real ones" wi
   })
 }
 
-const three_kinds =
-  "2026-01-03,novel,320,Emma\n2026-01-06,comic,296,Maus\n2026-04-10,poetry,90,Ariel\n"
+// The novel and the comic are in January and the poems are in April, with no foam between them.
+const books_far_apart = books.replace("01-28 21:30", "01-06").replace("02-10", "04-10")
 
 fn four_sheets(january: Str, april: Str) -> Text {
   """
@@ -843,14 +845,14 @@ fn four_sheets(january: Str, april: Str) -> Text {
 
 test "choosing colours redraws just the sheets on which a kind's colour changes" with scenarios {
   with_tool(() => {
-    expect run_command("-", input: three_kinds).stdout.count("(new)") == 4
+    expect run_command("-", input: books_far_apart).stdout.count("(new)") == 4
     for (options, january, april) in [
       ("--colour novel=red --colour ' comic = Yellow '", "unchanged", "unchanged"),
       ("--colour poetry=navy", "unchanged", "redrawn"),
       ("--colour comic=red --colour poetry=navy", "redrawn", "unchanged"),
       ("--colour poetry=navy --colour novel=yellow", "unchanged", "unchanged"),
     ] {
-      expect run_command("- {options}", input: three_kinds)
+      expect run_command("- {options}", input: books_far_apart)
         == CommandResult { stdout: four_sheets(january, april) }
     }
   })
@@ -887,8 +889,8 @@ test "each name is its paper, on the kind's tongue, flag and key, and nowhere el
 test "the first event of a chosen kind leaves finished sheets alone" with scenarios {
   with_tool(() => {
     command = "- --colour poetry={each("red", "yellow", "navy")} --sheets 4"
-    _ = run_command(command, input: three_kinds.lines()[..2].join("\n"))
-    expect run_command(command, input: three_kinds)
+    _ = run_command(command, input: books_far_apart.lines()[..2].join("\n"))
+    expect run_command(command, input: books_far_apart)
       == CommandResult { stdout: four_sheets("unchanged", "redrawn") }
   })
 }
@@ -899,9 +901,9 @@ fn absent_warning(kind: Str, color: Str) -> Text {
 
 test "a chosen kind that isn't in the log is pointed out, and colours nothing" with scenarios {
   with_tool(() => {
-    _ = run_command("-", input: three_kinds)
+    _ = run_command("-", input: books_far_apart)
     (stdout, stderr) = (four_sheets("unchanged", "unchanged"), absent_warning("Novel", "navy"))
-    expect run_command("- --colour Novel=navy", input: three_kinds)
+    expect run_command("- --colour Novel=navy", input: books_far_apart)
       == CommandResult { stdout, stderr }
   })
 }
@@ -918,7 +920,8 @@ test "I'm told of each kind that's absent, in a log that's printed, listed or in
 
 test "a kind is absent if --only left it out, but not if it's on another sheet" with scenarios {
   with_tool(() => {
-    (command, input) = ("- --print 1 --colour poetry=red", "date,kind,size,label\n{three_kinds}")
+    (command, input) =
+      ("- --print 1 --colour poetry=red", "date,kind,size,label\n{books_far_apart}")
     expect run_command(command, input: input).stderr == ""
     expect run_command("{command} --only kind=novel", input: input).stderr
       == left_out_warning("2 rows") + absent_warning("poetry", "red")
@@ -1020,7 +1023,7 @@ fn foam_at(svg: Str, column: Int) -> Text {
 // someone's wall, so the measurements must never be updated.
 const printed_joins: List<(Text, Int, Text)> = [
   (
-    "readme.csv",
+    "books.csv",
     1,
     """
       shadow 180 -250, #fffaea 0 550
@@ -1028,7 +1031,7 @@ const printed_joins: List<(Text, Int, Text)> = [
       """,
   ),
   (
-    "readme.csv",
+    "books.csv",
     2,
     """
       shadow 180 -250, #fffaea 0 550
@@ -1058,7 +1061,6 @@ const printed_joins: List<(Text, Int, Text)> = [
 test "a sheet that was printed by an earlier version still joins the next" with scenarios {
   (options, number, printed) = printed_joins[each(0..printed_joins.size)]
   with_tool(() => {
-    write_file("readme.csv", readme_books)
     expect foam_at(run_command("{options} --print {number}").stdout, 1400) == printed
     expect foam_at(run_command("{options} --print {number + 1}").stdout, 0) == printed
   })
@@ -1093,24 +1095,6 @@ test "a log that starts late in December keeps every byte but its first heading"
     }
 
     expect codec.hex(sha256.sha256(svg)[..8]) == printed
-  })
-}
-
-test "the README's books are saved, and are unchanged by a March book" with scenarios {
-  with_tool(() => {
-    write_file("books.csv", readme_books)
-    expect run_command("books.csv --title 'Books I finished'").stdout == """
-      posters/sheet-001.svg: January 2026, 2 events (new)
-      posters/sheet-002.svg: February 2026, 1 event (new)
-
-      """
-    longer = readme_books + "2026-03-01,novel,210,Persuasion\n"
-    expect run_command("- --title 'Books I finished'", input: longer).stdout == """
-      posters/sheet-001.svg: January 2026, 2 events (unchanged)
-      posters/sheet-002.svg: February 2026, 1 event (unchanged)
-      posters/sheet-003.svg: March 2026, 1 event (new)
-
-      """
   })
 }
 
