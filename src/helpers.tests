@@ -72,6 +72,14 @@ pub const reading_week: Str = """
   2026-01-16,novel,500,It
   """
 
+pub const new_year_books =
+  "2025-12-20,novel,320,Emma\n2026-01-10,poetry,90,Ariel\n2026-02-10,comic,96,Maus\n"
+
+// Twice as many kinds as there are papers and hues, with one event each.
+pub fn many_kinds() -> Text {
+  List.filled_by(740, at => "2026-01-{(1 + at / 30).zero_pad(2)},k{at}\n").join("")
+}
+
 // Sixty goals on one day, which make a tower with the head teacher on top.
 pub fn cup_goals() -> Text {
   league = ["01", "04", "08", "15", "22"].map(date => "2026-01-{date},league,1,Home match\n")

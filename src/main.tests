@@ -1,25 +1,23 @@
 // These tests run the real main on a simulated machine.
-import codec
 import random
-import sha256
 import tasks
 import server/scenarios { CommandResult, read_file, run_command, write_file }
 import ./craft { Paper }
 import ./exports { Export, Row, Separator }
-import ./helpers { Diary, Step, coffees, cup_goals, reading_week }
+import ./helpers { Diary, Step, coffees, cup_goals, many_kinds, new_year_books }
 import ./ruler
 
 // This is the log in README.md.
-const books =
+pub const books =
   "2026-01-03,novel,320,Emma\n2026-01-28 21:30,comic,296,Maus\n2026-02-10,poetry,90,Ariel\n"
 
-const march_book = "2026-03-01,novel,210,Persuasion\n"
+pub const march_book = "2026-03-01,novel,210,Persuasion\n"
 
-fn with_tool(scene: fn()) {
+pub fn with_tool(scene: fn()) {
   scenarios.run(main, autostart: false, files: [("books.csv", books)], scene)
 }
 
-fn refusal(message: Str, exit_code: u8 = 1) -> CommandResult {
+pub fn refusal(message: Str, exit_code: u8 = 1) -> CommandResult {
   CommandResult { exit_code, stderr: "volcano: {message}\n" }
 }
 
@@ -79,7 +77,7 @@ fn Layout.csv(self, log: [Event], has_note: Bool = false) -> Text {
   rows.map(row => row.join(@separator.text) + @line_end.text).join("")
 }
 
-fn saved_sheet(index: Int) -> Text {
+pub fn saved_sheet(index: Int) -> Text {
   read_file("posters/sheet-{(index + 1).zero_pad(3)}.svg") else panic("that sheet wasn't saved")
 }
 
@@ -143,9 +141,6 @@ test "a first sheet of two months is finished when the second is over" with scen
       """
   })
 }
-
-const new_year_books =
-  "2025-12-20,novel,320,Emma\n2026-01-10,poetry,90,Ariel\n2026-02-10,comic,96,Maus\n"
 
 test "a first sheet over New Year gives both years" with scenarios {
   with_tool(() => {
@@ -968,15 +963,10 @@ test "a wrong --colour is refused, and nothing else is said or saved" with scena
   })
 }
 
-test "740 kinds have a colour each if any is chosen, and otherwise keep every byte" with scenarios {
-  log = List.filled_by(740, at => "2026-01-{(1 + at / 30).zero_pad(2)},k{at}\n").join("")
+test "740 kinds have a colour each if any is chosen" with scenarios {
   with_tool(() => {
-    svg = run_command("- --print 1 --colour k400=blue", input: log).stdout
+    svg = run_command("- --print 1 --colour k400=blue", input: many_kinds()).stdout
     expect Set.of(ruler.flags_of(ruler.shapes_of(svg)).map(flag => flag.band.fill)).size == 740
-
-    // This is from before colours could be chosen.
-    usual = run_command("- --print 1", input: log).stdout
-    expect codec.hex(sha256.sha256(usual)[..8]) == "4a452b8a52e4211b"
   })
 }
 
@@ -991,110 +981,6 @@ test "the title is on every sheet" with scenarios {
   with_tool(() => {
     expect run_command("books.csv -t Bedtime --print {each(1, 2)}").stdout
       .contains(">Bedtime</text>")
-  })
-}
-
-// The foam at a column, from the floor up: each paper's colour, and the heights of its two edges.
-// A shadow has its offset instead.
-fn foam_at(svg: Str, column: Int) -> Text {
-  shapes = ruler.shapes_of(svg)
-  var layers = List<Text>()
-  for at, shape in shapes {
-    id = shape.get("id")
-    if id != "plain" and not id.starts_with("tongue-") { continue }
-    whole = shape.spans().get(column) else continue
-    if whole.low == whole.high { continue }  // Only its tip is here.
-
-    shadow = shapes.first_where(other => other.get("href") == "#{id}") else panic("it has a shadow")
-    (from, to) = (shadow.point(0.0, 0.0), shadow.point(shadow.number("x"), shadow.number("y")))
-    var layer = "shadow {to.x - from.x} {to.height - from.height}"
-    for paper in shapes[at..=if id == "plain" { at } else { at + 1 }] {
-      span = paper.spans()[column]
-      layer.add(", {paper.fill} {span.low} {span.high}")
-    }
-
-    layers.push(layer)
-  }
-
-  layers.join("\n")
-}
-
-// The options, a sheet's number and the foam at its right-hand edge. These sheets may be on
-// someone's wall, so the measurements must never be updated.
-const printed_joins: List<(Text, Int, Text)> = [
-  (
-    "books.csv",
-    1,
-    """
-      shadow 180 -250, #fffaea 0 550
-      shadow 250 -350, #ffe8ae 550 11373, #f7a91c 550 10673
-      """,
-  ),
-  (
-    "books.csv",
-    2,
-    """
-      shadow 180 -250, #fffaea 0 550
-      """,
-  ),
-  (
-    "--invent books",
-    1,
-    """
-      shadow 180 -250, #fffaea 0 550
-      shadow 250 -350, #dbcbf8 550 6808, #7c55c7 550 6108
-      shadow 250 -350, #b2ece0 6808 10944, #16a096 6808 10244
-      shadow 250 -350, #ffd6e6 10944 14334, #f272a8 10944 13634
-      """,
-  ),
-  (
-    "--invent books",
-    2,
-    """
-      shadow 180 -250, #fffaea 0 550
-      shadow 250 -350, #dbcbf8 550 4383, #7c55c7 550 3683
-      shadow 250 -350, #ffe8ae 4383 9705, #f7a91c 4383 9005
-      """,
-  ),
-]
-
-test "a sheet that was printed by an earlier version still joins the next" with scenarios {
-  (options, number, printed) = printed_joins[each(0..printed_joins.size)]
-  with_tool(() => {
-    expect foam_at(run_command("{options} --print {number}").stdout, 1400) == printed
-    expect foam_at(run_command("{options} --print {number + 1}").stdout, 0) == printed
-  })
-}
-
-// The start of each sheet's SHA-256, from before a toothpick could lean. The last has only just
-// room for its flags.
-test "a sheet with room above the foam for all of its flags keeps every byte" with scenarios {
-  (options, log, printed) = each(
-    ("-", Text(reading_week), "c662f5034c48edb5"),
-    ("-", coffees(), "3c7c0433ae9fadfd"),
-    ("--invent feeds", "", "678de9302990ea8b"),
-    ("-", cup_goals().lines()[..35].join("\n"), "a1a158c3af1367ee"),
-  )
-  with_tool(() => {
-    svg = run_command("{options} --print 1", input: log).stdout
-    expect codec.hex(sha256.sha256(svg)[..8]) == printed
-  })
-}
-
-// These are from when the heading had one year, and leave out that line of the card.
-test "a log that starts late in December keeps every byte but its first heading" with scenarios {
-  (options, printed) = each(
-    ("--print 1", "4977080a1a60c101"),
-    ("--print 1 --title Books", "57827abb9d880a15"),
-    ("--print 2", "b9b58b49c50a42c3"),
-  )
-  with_tool(() => {
-    var svg = run_command("- {options}", input: new_year_books).stdout
-    if svg.cut_text(">December ") is (before, some(after)) {
-      svg = before.cut_last('<').0 + (after.cut('>').1 else panic("the heading has an end tag"))
-    }
-
-    expect codec.hex(sha256.sha256(svg)[..8]) == printed
   })
 }
 
