@@ -80,11 +80,9 @@ fn swatch_of(shapes: [Shape], kind: Str) -> Text {
   shapes[name - 1].fill
 }
 
-// A flag's title, its cloth and the band round its toothpick.
-fn flag_shapes(shapes: [Shape], label: Str) -> List<Shape> {
-  title = shapes.find_where(shape => shape.tag == "title" and shape.words.starts_with("{label} ("))
+fn flag_labelled(shapes: [Shape], label: Str) -> ruler.Flag {
+  ruler.flags_of(shapes).first_where(flag => flag.title.starts_with("{label} ("))
     else panic("there's no such flag")
-  copy shapes[title..title + 3]
 }
 
 fn expect_coloured_by_kind(sheets: [Sheet]) {
@@ -99,8 +97,8 @@ fn expect_coloured_by_kind(sheets: [Sheet]) {
     }
 
     for piece in sheet.poured.filter(piece => not piece.event.label.is_empty()) {
-      flag = flag_shapes(shapes, piece.event.label)
-      expect (flag[1].fill, flag[2].fill) == colors[piece.event.kind]
+      flag = flag_labelled(shapes, piece.event.label)
+      expect (flag.cloth.fill, flag.band.fill) == colors[piece.event.kind]
     }
   }
 
@@ -184,19 +182,26 @@ test "a tongue starts above its time on a first sheet of two months" {
   expect_starts_at_dates(sheets_of([Event { date: day("2026-01-16"), minute: 900 }, last])[0])
 }
 
+fn ends_of(toothpick: Shape) -> (Point, Point) {
+  [foot, tip] = toothpick.corners()[..] else panic("a toothpick is one line")
+  (foot, tip)
+}
+
+// A foot is rounded up to a whole unit.
+fn expect_foot_in_tongue(foot: Point, outline: Shape) {
+  tongue = outline.spans()[foot.x / 100]
+  expect tongue.low <= foot.height < tongue.high + 100
+}
+
 test "on the paper, a flag's toothpick stands in its own tongue" (diary: Diary) {
   for sheet in diary.sheets(8) {
     shapes = shapes_of(draw(sheet).svg)
     expect shapes.count(shape => shape.tag == "title") == sheet.poured.size
     for piece in sheet.poured {
-      [foot, tip] = shapes[ruler.find(shapes, "pick-{piece.number}")].corners()[..]
-        else panic("a toothpick is one line")
+      (foot, tip) = ends_of(shapes[ruler.find(shapes, "pick-{piece.number}")])
+      expect_foot_in_tongue(foot, outline_of(shapes, piece.number))
 
-      // A foot is rounded up to a whole unit.
-      tongue = outline_of(shapes, piece.number).spans()[foot.x / 100]
-      expect tongue.low <= foot.height < tongue.high + 100
-
-      hoist = flag_shapes(shapes, piece.event.label)[1].corners()[0]
+      hoist = flag_labelled(shapes, piece.event.label).cloth.corners()[0]
       expect hoist.x == foot.x and foot.height < hoist.height <= tip.height
     }
   }
@@ -286,9 +291,8 @@ fn expect_flags_in_full_view(sheet: Sheet) {
     expect 0 < cloth.left and cloth.right < 140_000 and 0 <= cloth.low and band.high <= heading
     expect flags[at].lines.all(line => line.number("font-size") >= 6.0)
 
-    [foot, tip] = picks[at].corners()[..] else panic("a toothpick is one line")
-    tongue = outline_of(shapes, piece.number).spans()[foot.x / 100]
-    expect tongue.low <= foot.height < tongue.high + 100
+    (foot, tip) = ends_of(picks[at])
+    expect_foot_in_tongue(foot, outline_of(shapes, piece.number))
     expect tip.x == flags[at].band.corners()[0].x and band.low < tip.height <= band.high + 300
   }
 }

@@ -171,8 +171,8 @@ pub fn Bounds.overlaps(self, other: Bounds) -> Bool {
     and max(@low, other.low) < min(@high, other.high)
 }
 
-// A flag's cloth, the band round its toothpick and its lines of lettering.
-pub data Flag { cloth: Shape, band: Shape, lines: List<Shape> }
+// A flag's full title, its cloth, the band round its toothpick and its lines of lettering.
+pub data Flag { title: Text, cloth: Shape, band: Shape, lines: List<Shape> }
 
 pub fn flags_of(shapes: [Shape]) -> List<Flag> {
   var flags = List<Flag>()
@@ -180,7 +180,7 @@ pub fn flags_of(shapes: [Shape]) -> List<Flag> {
     if shape.tag != "title" { continue }
     count = shapes[at + 3..].find_where(next => next.tag != "text") else panic("a heading follows")
     lines = copy shapes[at + 3..at + 3 + count]
-    flags.push(Flag { cloth: shapes[at + 1], band: shapes[at + 2], lines })
+    flags.push(Flag { title: shape.words, cloth: shapes[at + 1], band: shapes[at + 2], lines })
   }
 
   flags
