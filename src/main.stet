@@ -45,22 +45,28 @@ fn list_print_or_save(options: Options) {
 }
 
 fn list_events(options: Options, colors: Palette) {
-  log = events_in(log_text(options), options, colors)
+  log = read_events(options, colors)
   if log.is_empty() { fail Refusal.no_events }
   for line in listing.lines(log) { Console.print(line) }
 }
 
 fn print_sheet(number: Count, options: Options, colors: Palette) {
-  eruption = eruption_of(log_text(options), options, colors)
+  eruption = Eruption.new(read_events(options, colors), options.spoon, colors)
   eruption.each_sheet(number, sheet => {
     if sheet.index == number - 1 { io.write_stdout(draw_sheet(sheet, options)) }
   })
 }
 
+// The text may be large, and this frees it before any foam is poured.
+fn read_events(options: Options, colors: Palette) -> List<Event> {
+  events_in(log_text(options), options, colors)
+}
+
 // The log that's given, or else an invented one.
 fn log_text(options: Options) -> Text {
   if options.log is some(log) {
-    return io.reader_or_stdin(log.path()).read_all().into_text() else fail NotText {}
+    bytes = io.reader_or_stdin(log.path()).read_all()
+    return bytes.utf8() else fail NotText {}
   }
 
   invent.log(options.invent else :books, options.seed else 1, options.invented_months())
@@ -77,10 +83,6 @@ fn events_in(text: Str, options: Options, colors: Palette) -> List<Event> {
   }
 
   log.events
-}
-
-fn eruption_of(text: Str, options: Options, colors: Palette) -> Eruption {
-  Eruption.new(events_in(text, options, colors), options.spoon, colors)
 }
 
 fn draw_sheet(sheet: Sheet, options: Options) -> Text {

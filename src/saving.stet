@@ -2,7 +2,7 @@
 part of main
 
 fn save_given(options: Options, colors: Palette) {
-  eruption = eruption_of(log_text(options), options, colors)
+  eruption = Eruption.new(read_events(options, colors), options.spoon, colors)
   folder: Path = options.out?.path() else "posters"
   save_sheets(eruption, options.sheets else eruption.sheet_count(), folder, options)
 }
@@ -14,7 +14,8 @@ fn save_invented(options: Options, colors: Palette) {
   if has_real_sheets(folder, count) { fail RealSheets { folder: "{folder}" } }
 
   text = log_text(options)
-  save_sheets(eruption_of(text, options, colors), count, folder, options, invented_log: text)
+  eruption = Eruption.new(events_in(text, options, colors), options.spoon, colors)
+  save_sheets(eruption, count, folder, options, invented_log: text)
   Console.print("{invented_log_path(folder)}: the log")
 }
 
