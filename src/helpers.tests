@@ -156,7 +156,7 @@ pub fn Diary.sheets(self, most_steps: Size = 1000) -> List<Sheet> {
   sheets_of(@log(most_steps), spoon: @spoon.size)
 }
 
-// The index of a date's sheet, worked out from NOTES.md.
+// The index of a date's sheet, worked out from README.md.
 pub fn Diary.sheet_of(self, date: time.Date) -> Int {
   months = (date.year - @start.year) * 12 + date.month - @start.month
   if @start.day > 15 { max(months - 1, 0) } else { months }
