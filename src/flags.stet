@@ -42,7 +42,7 @@ fn draw_cloth(flag: Flag, piece: Piece, style: Style) -> Html {
 
   name = lettering.shortened(name_of(piece), style.letters)
   var words = lettering.write(name, text_x, top + style.font * 9 / 8, style.font, craft.ink)
-  if style.details_font is some(font) {
+  if style.subfont is some(font) {
     words.add(lettering.write(details_of(piece), text_x, bottom - font / 2, font, "#5d5068"))
   }
 
